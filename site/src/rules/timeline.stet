@@ -1,6 +1,6 @@
 // A timeline has a few periods of one figure, each of which is published and then revised twice.
 import json { Json }
-import ./calendar { Day, Stamp }
+import ./calendar { Day, Minute, Stamp }
 
 pub table Stage | label: Str {
   first         | "First release"
@@ -27,6 +27,14 @@ pub fn Period.released(self, stage: Stage) -> Stamp {
     :first => @first
     :revised => @revised
     :final => @final
+  }
+}
+
+pub fn Period.set_time(edit self, stage: Stage, minute: Minute) {
+  match stage {
+    :first => @first.minute = minute
+    :revised => @revised.minute = minute
+    :final => @final.minute = minute
   }
 }
 
