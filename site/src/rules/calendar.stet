@@ -17,6 +17,11 @@ pub Stamp is Json
 
 pub fn Stamp.in_minutes(self) -> Int { @day * minutes_per_day + @minute }
 
+pub fn Stamp.plus_minutes(self, minutes: Int) -> Stamp {
+  total = @in_minutes() + minutes
+  Stamp { day: total / minutes_per_day, minute: total % minutes_per_day }
+}
+
 // Nothing is before itself, so a release in the decision's own minute comes too late.
 pub fn Stamp.is_before(self, other: Stamp) -> Bool {
   claim result == (@day < other.day or (@day == other.day and @minute < other.minute))

@@ -1,6 +1,7 @@
 // Hand-made data that several files' tests share.
 import time
 import ./calendar { Day, Stamp }
+import ./question { Question }
 import ./timeline { Period, Timeline }
 
 pub fn day(date: Str) -> Day {
@@ -33,4 +34,22 @@ pub fn second_quarter() -> Period {
 
 pub fn two_quarters() -> Timeline {
   Timeline([first_quarter(), second_quarter()], [142, 131, 118, 150, 156, 161])
+}
+
+// Q1's revision from $1.42 to $1.31 comes out five minutes after this decision.
+pub fn close_call() -> Question {
+  Question {
+    publisher: "Orrin & Vale",
+    metric: :earnings,
+    timeline: two_quarters(),
+    asked: 0,
+    decision: at("2019-05-30", 16, 0),
+    gap: :after_close,
+    rank: :trainee,
+  }
+}
+
+// Q2 has ended, and its first release is 13 days away.
+pub fn still_waiting() -> Question {
+  Question { ..close_call(), asked: 1, decision: at("2019-07-10", 16, 0), gap: :period_end }
 }

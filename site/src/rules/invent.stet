@@ -1,0 +1,64 @@
+// Invents a question from a seed.
+import random { Rng }
+import ./calendar { Day, Stamp, first_day_of, trading_day_from }
+import ./habits { Habit }
+import ./metrics { Metric }
+import ./placing { one_of, place_decision }
+import ./question { Question }
+import ./rank { Rank }
+import ./timeline { Period, Timeline }
+
+const first_year = 2009
+const last_year = 2024
+const release_times = [7 * 60, 8 * 60 + 30, 10 * 60, 14 * 60, 16 * 60 + 5, 16 * 60 + 30, 17 * 60]
+
+pub fn invent_question(gap: Habit, rank: Rank, seed: Int) -> Question {
+  claim result.gap == gap and result.rank == rank
+
+  var rng = random.new(seed)
+  metric = one_of(Metric.all, edit rng)
+  start = rng.between(first_year, last_year) * 12 + 3 * rng.below(4)
+  var periods = List<Period>()
+  for index in 0..rank.periods {
+    periods.push(invent_period(start + index * metric.months, metric.months, edit rng))
+  }
+
+  asked = rng.below(periods.size)
+  decision = place_decision(edit periods[asked], gap, rank, edit rng)
+  Question {
+    publisher: one_of(metric.publishers(), edit rng),
+    metric,
+    timeline: Timeline(periods, invent_values(metric, periods.size, edit rng)),
+    asked,
+    decision,
+    gap,
+    rank,
+    vendor_offset: if rank == :senior { one_of([-3, -3, -1, 0, 5], edit rng) } else { 0 },
+  }
+}
+
+// A quarter takes longer to report and to revise than a month does.
+fn invent_period(first_month: Int, months: Int, edit rng: Rng) -> Period {
+  last_day = first_day_of(first_month + months) - 1
+  usual_wait = if months == 1 { 20 } else { 36 }
+  first = release_after(last_day, usual_wait - 4, edit rng)
+  revised = release_after(first.day, usual_wait + 4, edit rng)
+  final = release_after(revised.day, usual_wait + 8, edit rng)
+  Period { first_day: first_day_of(first_month), last_day, first, revised, final }
+}
+
+pub fn release_after(day: Day, usual_wait: Int, edit rng: Rng) -> Stamp {
+  wait = usual_wait + rng.between(-4, 4)
+  Stamp { day: trading_day_from(day + wait), minute: one_of(release_times, edit rng) }
+}
+
+// The figure takes a step up or down with each version, so no value stands out as the answer.
+fn invent_values(metric: Metric, periods: Size, edit rng: Rng) -> List<Int> {
+  var values = List<Int>(), value = rng.between(metric.low, metric.high)
+  for _ in 0..3 * periods {
+    values.push(value)
+    value += rng.between(1, metric.swing) * one_of([-1, 1], edit rng)
+  }
+
+  values
+}

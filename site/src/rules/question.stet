@@ -1,0 +1,92 @@
+// One case in the drill: a timeline, a requested period and a decision.
+import json { Json }
+import random
+import ./calendar { Stamp }
+import ./habits { Habit, diagnose }
+import ./metrics { Metric }
+import ./rank { Rank }
+import ./timeline { Period, Stage, Timeline, Version }
+
+// How many hours the vendor's clock is ahead of the exchange's.
+pub type ClockOffset = Int where -5 <= it <= 5
+
+// The decision is always inside the gap that the question is counted toward.
+pub data Question {
+  publisher: Text,
+  metric: Metric,
+  timeline: Timeline,
+  asked: Size,
+  decision: Stamp,
+  gap: Habit,
+  rank: Rank,
+  vendor_offset: ClockOffset = 0,
+} where asked < timeline.periods.size and gap.has_in_gap(timeline.periods[asked], decision)
+
+pub Question is Json
+
+pub type Verdict = right | slip(Habit) | wrong_period
+pub Verdict is Json
+
+pub fn Question.period(self) -> Period { @timeline.periods[@asked] }
+
+pub fn Question.known_at(self, moment: Stamp) -> Version? {
+  Version { period: @asked, stage: try @period().known_at(moment) }
+}
+
+// The value that was available at the decision, or none if nothing was.
+pub fn Question.answer(self) -> Int? {
+  claim result == @period()
+    .known_at(@decision)
+    .map(stage => @timeline.value(Version { period: @asked, stage }))
+
+  @timeline.value(try @known_at(@decision))
+}
+
+// A pick is a value, or none for "nothing had been published".
+pub fn Question.offers(self, pick: Int?) -> Bool {
+  @timeline.source_of(pick else return true) is not none
+}
+
+pub fn Question.judge(self, pick: Int?) -> Verdict {
+  claim (result == :right) == (pick == @answer())
+
+  // A value from the future, or from another period, is never marked right.
+  claim every period in 0..@timeline.periods.size {
+    every stage: Stage {
+      version = Version { period, stage }
+      if result == :right and pick == @timeline.value(version) {
+        period == @asked and @timeline.released(version).is_before(@decision)
+      }
+    }
+  }
+
+  var stage: Stage? = none
+  if pick is some(value) {
+    source = @timeline.source_of(value) else return :wrong_period
+    if source.period != @asked { return :wrong_period }
+    stage = source.stage
+  }
+
+  :slip(diagnose(@period(), @decision, stage) else return :right)
+}
+
+// The vendor's file gets less tidy as the rank goes up.
+pub fn Question.records(self) -> List<Version> {
+  claim is_permutation(result, @timeline.versions())
+
+  var versions = @timeline.versions()
+  match @rank {
+    :trainee => {}
+    :analyst => versions.sort_by(version => @timeline.released(version).in_minutes())
+    :senior => {
+      var rng = random.new(@decision.in_minutes())
+      rng.shuffle(edit versions)
+    }
+  }
+
+  versions
+}
+
+pub fn Question.vendor_stamp(self, version: Version) -> Stamp {
+  @timeline.released(version).plus_minutes(@vendor_offset * 60)
+}

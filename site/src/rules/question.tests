@@ -1,0 +1,31 @@
+import ./samples { at, close_call, still_waiting }
+
+test "each value on the timeline gets its own verdict" {
+  expect close_call().answer() == 142
+  expect close_call().judge(142) == :right
+  expect close_call().judge(131) == :slip(:after_close)
+  expect close_call().judge(118) == :slip(:final_revision)
+  expect close_call().judge(150) == :wrong_period
+  expect close_call().judge(none) == :slip(:overcaution)
+}
+
+test "another period's release isn't an answer, even when it's the only one out" {
+  expect still_waiting().answer() is none
+  expect still_waiting().judge(none) == :right
+  expect still_waiting().judge(131) == :wrong_period
+  expect still_waiting().judge(150) == :slip(:period_end)
+}
+
+expect close_call().offers(none) and close_call().offers(161) and not close_call().offers(7)
+
+test "an analyst's records are in the order of their release" {
+  question = Question { ..close_call(), rank: :analyst }
+  values = question.records().map(version => question.timeline.value(version))
+  expect values == [142, 131, 150, 118, 156, 161]
+}
+
+test "the vendor's clock changes a stamp, and not the answer" {
+  question = Question { ..close_call(), vendor_offset: -3 }
+  expect question.vendor_stamp(Version { period: 0, stage: :revised }) == at("2019-05-30", 13, 5)
+  expect question.answer() == 142
+}
