@@ -1,0 +1,72 @@
+// The whole of an analyst's progress, which is what the page saves.
+import json { Json }
+import ./invent { invent_question }
+import ./profile { Profile, Reason }
+import ./question { Question, Verdict }
+
+pub const attempts_kept = 100
+
+pub data Case { number: Size, question: Question, reason: Reason }
+pub Case is Json
+
+pub data Attempt { case: Case, pick: Int? } where case.question.offers(pick)
+pub Attempt is Json
+
+pub fn Attempt.verdict(self) -> Verdict { @case.question.judge(@pick) }
+
+pub type Drill {
+  pub readonly profile: Profile,
+  pub readonly case: Case,
+  pub readonly attempts: List<Attempt>,
+}
+  // Every earlier case was answered, and none was counted twice.
+  claim @profile.answered <= @case.number <= @profile.answered + 1
+
+pub Drill is Json
+
+pub fn Drill.new(seed: Size) -> Drill {
+  Drill { profile: Profile(), case: deal(Profile(), seed), attempts: [] }
+}
+
+fn deal(profile: Profile, seed: Size) -> Case {
+  (gap, reason) = profile.next_gap(seed)
+  question = invent_question(gap, profile.rank(), seed)
+  Case { number: profile.answered + 1, question, reason }
+}
+
+pub fn Drill.is_answered(self) -> Bool { @case.number == @profile.answered }
+
+// The answer to the current case, once there is one.
+pub fn Drill.attempt(self) -> Attempt? {
+  if @is_answered() { @attempts.last() } else { none }
+}
+
+// `seen` is the case that was on the screen, which another tab may have moved on from.
+pub fn Drill.answer(edit self, seen: Case, pick: Int?) {
+  spec counts = seen == old @case and not old @is_answered() and seen.question.offers(pick)
+  claim if not counts { identical(self, old self) }
+  claim if counts { @attempt() == Attempt { case: old @case, pick } }
+  claim if counts {
+    @profile.right
+      == old @profile.right + (if pick == (old @case).question.answer() { 1 } else { 0 })
+  }
+
+  if seen != @case or @is_answered() or not seen.question.offers(pick) { return }
+  @profile.record(@case.question.gap, @case.question.judge(pick))
+  @attempts.push(Attempt { case: @case, pick })
+  if @attempts.size > attempts_kept { _ = @attempts.remove(0) }
+}
+
+pub fn Drill.advance(edit self, seed: Size) {
+  claim if not old @is_answered() { identical(self, old self) }
+  claim not @is_answered() and identical(@profile, old @profile)
+
+  // The new decision is inside the most overlooked gap, unless that gap has just been passed.
+  claim if old @is_answered()
+      and @profile.worst_habit() is some(worst)
+      and @profile.just_passed != worst {
+    worst.has_in_gap(@case.question.period(), @case.question.decision)
+  }
+
+  if @is_answered() { @case = deal(@profile, seed) }
+}

@@ -1,0 +1,64 @@
+import ./habits { Habit }
+import ./timeline { Version }
+
+// Answers as an analyst with this habit would, or rightly if there's none.
+fn play(edit drill: Drill, habit: Habit?, cases: Int, seed: u32) {
+  for turn in 0..cases {
+    case = drill.case
+    question = case.question
+    stage = match habit {
+      some(shortcut) => shortcut.reads(question.period(), question.decision)
+      none => question.period().known_at(question.decision)
+    }
+
+    drill.answer(case, stage.map(it => question.timeline.value(Version {
+      period: question.asked,
+      stage: it,
+    })))
+
+    drill.advance(Int(seed) + 7 * turn)
+  }
+}
+
+test "an analyst with one habit is recognized, pressed on it, and let go once it's mended" (
+  habit: Habit,
+  seed: u32,
+) {
+  var drill = Drill(seed)
+  play(edit drill, habit, 6, seed)
+  expect Habit.all.filter(other => drill.profile.tally(other).slips > 0) == [habit]
+  expect drill.profile.tally(habit).standing() == :blind_spot
+  expect drill.case.question.gap == habit
+
+  play(edit drill, none, 5, seed)
+  expect drill.profile.tally(habit).standing() == :cleared
+  expect drill.case.reason == :survey
+}
+
+test "a case takes one answer, and can't be skipped" {
+  var drill = Drill(1)
+  first = drill.case
+  drill.advance(2)
+  expect drill.case == first
+
+  drill.answer(first, none)
+  answered = drill
+  drill.answer(first, first.question.timeline.value(Version { period: 0, stage: :final }))
+  expect drill == answered and drill.profile.answered == 1
+}
+
+test "an answer to a case that has gone is ignored" {
+  var drill = Drill(1)
+  first = drill.case
+  play(edit drill, none, 1, 2)
+  drill.answer(first, none)
+  expect drill.attempt() is none and drill.profile.answered == 1
+}
+
+test "a long drill keeps its latest cases and all of its counts, and reads back" {
+  var drill = Drill(1)
+  play(edit drill, none, 103, 2)
+  expect drill.attempts.map(attempt => attempt.case.number) == List.filled_by(100, i => i + 4)
+  expect drill.profile.right == 103
+  expect json.try_decode<Drill>(json.encode(drill)) == drill
+}
