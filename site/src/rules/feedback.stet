@@ -1,0 +1,93 @@
+// What the drill says about an answer. Every time in it is on the exchange's clock.
+import ./calendar { Stamp, market_close, time_between }
+import ./drill { Attempt, Case }
+import ./habits { Habit }
+import ./metrics { period_name }
+import ./question { Question }
+import ./timeline { Version }
+
+pub fn show_pick(question: Question, pick: Int?) -> Text {
+  question.metric.unit.show(pick else return "Nothing")
+}
+
+pub fn picked_version(attempt: Attempt) -> Version? {
+  attempt.case.question.timeline.source_of(try attempt.pick)
+}
+
+pub fn headline(attempt: Attempt) -> Str {
+  match attempt.verdict() {
+    :right => "That's what was known."
+    :wrong_period => "That's another period's figure."
+    :slip(:period_end) => "You went by the period's end."
+    :slip(:after_close) => "You used a release from after the close."
+    :slip(:overcaution) => "You passed over a release that was out."
+    :slip(:final_revision) => if picked_version(attempt)?.stage == :final {
+      "You used the final revision."
+    } else {
+      "You used a revision that wasn't out yet."
+    }
+  }
+}
+
+// Where a wrong value came from.
+pub fn source_of_mistake(attempt: Attempt) -> Text? {
+  if attempt.verdict() == :right { return none }
+  describe(attempt.case.question, try picked_version(attempt))
+}
+
+pub fn right_answer(question: Question) -> Text {
+  known = question.known_at(question.decision) else {
+    first = question.period().first
+    return "Nothing had been published for {period_name(question.period())}. Its first release "
+      + "came on {first.label()}, {relative_to(question.decision, first)}."
+  }
+
+  "The answer is {show_pick(question, question.answer())}, the {known.stage.label.lower_ascii()}. "
+    + "It came out {relative_to(question.decision, question.timeline.released(known))}."
+}
+
+fn describe(question: Question, version: Version) -> Text {
+  timeline = question.timeline
+  released = timeline.released(version)
+  "{show_pick(question, timeline.value(version))} is the {version.stage.label.lower_ascii()} for "
+    + "{period_name(timeline.periods[version.period])}. It came out on {released.label()}, "
+    + "{relative_to(question.decision, released)}."
+}
+
+fn relative_to(decision: Stamp, released: Stamp) -> Text {
+  if released == decision {
+    return "in the very minute of your decision, which isn't before it"
+  }
+
+  side = if released.is_before(decision) { "before" } else { "after" }
+  "{time_between(released, decision)} {side} your decision"
+}
+
+pub table advice(habit: Habit) -> Str {
+  :period_end     => "A period has to be counted before it's reported. Go by the release time, never by the day it ends."
+  :final_revision => "Today's database shows the corrected number. Your backtest may only have the one that was out."
+  :after_close    => "The same date isn't enough. Compare the times, and on the same clock."
+  :overcaution    => "A number is fair to use as soon as it's out. Ignoring it tests a slower strategy than yours."
+}
+
+// This is only shown afterward, since it would give the answer away.
+pub fn why_this_case(case: Case) -> Text {
+  placed = "This decision was placed {case.question.gap.gap_name}"
+  match case.reason {
+    :aimed(1) => "{placed}, because you've slipped there once."
+    :aimed(slips) => "{placed}, because you've slipped there {slips} times."
+    :mixed_in => "{placed}, as a change from the gap you're working on."
+    :survey => "{placed}."
+  }
+}
+
+pub fn occasion(decision: Stamp) -> Str {
+  if decision.minute == market_close { return "at the close" }
+  if decision.minute < market_close { "before the close" } else { "after the close" }
+}
+
+pub fn clock_note(question: Question) -> Text {
+  if question.vendor_offset == 0 { return "Release times are on the exchange's clock." }
+  side = if question.vendor_offset < 0 { "behind" } else { "ahead of" }
+  "This vendor's clock is {question.vendor_offset.abs().with_noun("hour", "hours")} {side} the exchange's."
+}

@@ -1,0 +1,46 @@
+import ./samples { at, close_call, still_waiting }
+
+fn attempt(question: Question, pick: Int?) -> Attempt {
+  Attempt { case: Case { number: 1, question, reason: :survey }, pick }
+}
+
+test "a wrong value is traced to its release" {
+  peek = attempt(close_call(), 131)
+  expect headline(peek) == "You used a release from after the close."
+  expect source_of_mistake(peek)
+    == "$1.31 is the revision for Q1 2019. "
+      + "It came out on Thu 30 May 2019 at 16:05, 5 minutes after your decision."
+  expect source_of_mistake(attempt(still_waiting(), 131))
+    == "$1.31 is the revision for Q1 2019. "
+      + "It came out on Thu 30 May 2019 at 16:05, 41 days before your decision."
+}
+
+test "there's no source for a right answer, or for picking nothing" {
+  expect source_of_mistake(attempt(close_call(), 142)) is none
+  expect source_of_mistake(attempt(close_call(), none)) is none
+}
+
+test "only the last version is called the final revision" {
+  expect headline(attempt(still_waiting(), 161)) == "You used the final revision."
+  expect headline(attempt(still_waiting(), 156)) == "You used a revision that wasn't out yet."
+}
+
+test "the right answer is given with its timing" {
+  expect right_answer(close_call())
+    == "The answer is $1.42, the first release. It came out 35 days before your decision."
+  expect right_answer(still_waiting())
+    == "Nothing had been published for Q2 2019. "
+      + "Its first release came on Tue 23 Jul 2019 at 16:30, 13 days after your decision."
+}
+
+test "a tie is explained" {
+  close = at("2019-05-30", 16, 0)
+  expect relative_to(close, close) == "in the very minute of your decision, which isn't before it"
+}
+
+test "a vendor's clock is said to be ahead or behind" {
+  expect clock_note(Question { ..close_call(), vendor_offset: -1 })
+    == "This vendor's clock is 1 hour behind the exchange's."
+  expect clock_note(Question { ..close_call(), vendor_offset: 5 })
+    == "This vendor's clock is 5 hours ahead of the exchange's."
+}
