@@ -1,0 +1,19 @@
+// The drill that's under way, which is saved in the browser and shared by its tabs.
+import storage
+import ./rules/drill { Case, Drill }
+
+// Everyone's first case is the same one, so that reloading before an answer doesn't change it.
+const first_seed = 2
+
+live saved = storage.slot("drill", Drill(first_seed))
+
+pub live drill = @saved.value
+
+pub fn answer(seen: Case, pick: Int?) { @saved.change(it => it.answer(seen, pick)) }
+
+pub fn advance() {
+  seed = new_seed()
+  @saved.change(it => it.advance(seed))
+}
+
+pub fn new_seed() -> Size { Random.below(1_000_000_000) }

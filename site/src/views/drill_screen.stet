@@ -1,0 +1,64 @@
+import icons { Icon }
+import ../rules/calendar { clock_time, long_date }
+import ../rules/drill { Case }
+import ../rules/feedback { occasion }
+import ../rules/metrics { period_name }
+import ../session
+import ./records { Records }
+import ./verdict { VerdictCard }
+
+pub view DrillScreen() {
+  live case = session.drill.case
+  live attempt = session.drill.attempt()
+
+  <div class="case" key={@case.number}>
+    <Prompt case={@case}/>
+    <Records question={@case.question} attempt={@attempt} on.pick={session.answer(@case, value)}/>
+    <div class="outcome">
+      if @attempt is some(attempt) {
+        <VerdictCard attempt={attempt}>
+          <button class="primary" autofocus on.click={next_case()}>
+            "Next case" <Icon name={icons.arrow_right}/>
+          </button>
+        </VerdictCard>
+      } else {
+        <Briefing/>
+      }
+    </div>
+  </div>
+}
+
+fn next_case() {
+  session.advance()
+  Window.focus("question")
+}
+
+pub view Prompt(case: Case) {
+  question = case.question
+
+  <header class="prompt">
+    <hgroup>
+      <p class="eyebrow">"Case {case.number} · {question.publisher}"</p>
+      <h2 id="question" tabindex="-1">
+        "What was known of " <mark>{period_name(question.period())}</mark>
+        " {question.metric.label}?"
+      </h2>
+    </hgroup>
+    <p class="decision">
+      <span class="eyebrow">"Your backtest decides {occasion(question.decision)}"</span>
+      <strong>"{long_date(question.decision.day)}, {clock_time(question.decision.minute)}"</strong>
+    </p>
+  </header>
+}
+
+view Briefing() {
+  <section class="briefing">
+    <h3>"A backtest that peeks is worthless."</h3>
+    <p>
+      "These figures were published late and revised afterward. Pick the latest version for the "
+      "requested period that was released "
+      <em>"before"</em>
+      " the decision, or say that there was none."
+    </p>
+  </section>
+}

@@ -1,0 +1,84 @@
+// The vendor's records, in which each value is a button that picks it.
+import fields
+import icons { Icon }
+import extra/data_table
+import ../rules/calendar { clock_time, date_of, long_date, short_date }
+import ../rules/drill { Attempt }
+import ../rules/feedback { clock_note, show_pick }
+import ../rules/metrics { period_name }
+import ../rules/question { Question }
+import ../rules/timeline { Version }
+
+data Record { period: Text, ended: Text, stage: Text, date: Text, time: Text, value: Int }
+Record is fields.Fields
+
+fn record_of(question: Question, version: Version) -> Record {
+  period = question.timeline.periods[version.period]
+  stamp = question.vendor_stamp(version)
+  Record {
+    period: period_name(period),
+    ended: short_date(period.last_day),
+    stage: version.stage.label,
+    date: long_date(stamp.day),
+    time: clock_time(stamp.minute),
+    value: question.timeline.value(version),
+  }
+}
+
+pub view Records(question: Question, attempt: Attempt?, on.pick: Int?) {
+  live records = question.records().map(version => record_of(question, version))
+
+  // The columns don't sort, since reading an untidy file is part of the drill.
+  live columns = [
+    data_table.column("period", "Period", sortable: false),
+    data_table.column("stage", "Version", sortable: false),
+    data_table.column("date", "Released", sortable: false),
+    data_table.column("value", "Value", sortable: false),
+  ]
+  live table = data_table.table(@records, record => "{record.value}", @columns)
+
+  <section class="records panel" aria-label="Vendor's records">
+    <header>
+      <h3>"Vendor's records"</h3>
+      <p class="clock-note" class.shifted={question.vendor_offset != 0}>{clock_note(question)}</p>
+    </header>
+    <data_table.Table table={@table} label="Published versions" cards={false}>
+      view cell(record, field) {
+        match field {
+          "period" => {
+            <b>{record.period}</b>
+            <small>" ends {record.ended}"</small>
+          }
+          "stage" => "{record.stage}"
+          "date" => <span class="when">"{record.date} " <b>{record.time}</b></span>
+          else => <Choice
+            question={question}
+            attempt={attempt}
+            pick={record.value}
+            on.pick={on.pick(value)}
+          />
+        }
+      }
+    </data_table.Table>
+    <footer>
+      <Choice question={question} attempt={attempt} pick={none} on.pick={on.pick(value)}/>
+    </footer>
+  </section>
+}
+
+view Choice(question: Question, attempt: Attempt?, pick: Int?, on.pick: Int?) {
+  is_answer = attempt is not none and pick == question.answer()
+  is_mistake = attempt is some(made) and made.pick == pick and not is_answer
+
+  <button
+    class="choice"
+    class.answer={is_answer}
+    class.mistake={is_mistake}
+    disabled={attempt is not none}
+    on.click={on.pick(pick)}
+  >
+    if is_answer { <Icon name={icons.check}/> }
+    if is_mistake { <Icon name={icons.x}/> }
+    if pick is none { "Nothing had been published yet" } else { {show_pick(question, pick)} }
+  </button>
+}

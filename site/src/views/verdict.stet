@@ -1,0 +1,31 @@
+import ../rules/drill { Attempt }
+import ../rules/feedback { advice, headline, right_answer, source_of_mistake, why_this_case }
+import ../rules/question { Verdict }
+
+// The children are the card's buttons.
+pub view VerdictCard(attempt: Attempt, children: view()) {
+  verdict = attempt.verdict()
+
+  <section class="verdict" class.right={verdict == :right}>
+    <div role="status">
+      <header>
+        <h3>{headline(attempt)}</h3>
+        <span class="stamp">{stamp_for(verdict)}</span>
+      </header>
+      if source_of_mistake(attempt) is some(source) { <p>{source}</p> }
+      <p>{right_answer(attempt.case.question)}</p>
+      if verdict is :slip(habit) { <p class="advice">{advice(habit)}</p> }
+    </div>
+    <footer>
+      <small>{why_this_case(attempt.case)}</small>
+      children()
+    </footer>
+  </section>
+}
+
+table stamp_for(verdict: Verdict) -> Str {
+  :right              => "Clean"
+  :wrong_period       => "Misread"
+  :slip(:overcaution) => "Stale"
+  :slip(_)            => "Look-ahead"
+}
