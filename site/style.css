@@ -49,6 +49,15 @@ p { margin: 0 }
 .panel table { --row-background: var(--paper) }
 .panel th { background: var(--paper) }
 
+/* Both drawings hatch whatever lies after the moment that's shown. */
+.future {
+  border-left: 2px solid var(--foreground);
+  background: repeating-linear-gradient(-45deg, transparent 0 5px, color-mix(in oklab, var(--foreground) 9%, transparent) 5px 7px);
+  animation: draw-curtain 500ms ease-out;
+}
+
+@keyframes draw-curtain { from { left: 100% } }
+
 .stamp {
   padding: 0.1rem 0.55rem;
   border: 3px double;

@@ -5,6 +5,7 @@ import ../rules/feedback { occasion }
 import ../rules/metrics { period_name }
 import ../session
 import ./records { Records }
+import ./time_machine { TimeMachine }
 import ./verdict { VerdictCard }
 
 pub view DrillScreen() {
@@ -24,6 +25,7 @@ pub view DrillScreen() {
       } else {
         <Briefing/>
       }
+      <TimeMachine question={@case.question} attempt={@attempt}/>
     </div>
   </div>
 }

@@ -1,0 +1,38 @@
+import test_tabs { BrowserTab, css }
+import ../pages { open_on, text_of }
+import ../rules/samples { close_call, still_waiting }
+
+with test_tabs
+
+test "the drawing gives nothing away until there's an answer" {
+  tab = open_on(close_call())
+  expect text_of(tab, ".lane.asked .period, .lane.asked .flag") == "Q1 2019 | $1.42 | $1.31 | $1.18"
+  expect tab.count(css(".future, .known, .unreleased")) == 0
+
+  tab.click("$1.18")
+  expect text_of(tab, ".lanes .known") == "$1.42" and text_of(tab, ".lanes .picked") == "$1.18"
+  expect text_of(tab, ".lanes .unreleased") == "$1.31 | $1.18 | $1.50 | $1.56 | $1.61"
+}
+
+test "when nothing was out, no version is drawn as known" {
+  tab = open_on(still_waiting())
+  tab.click("Nothing had been published yet")
+  expect tab.count(css(".lanes .future")) == 1 and tab.count(css(".known, .picked")) == 0
+}
+
+// The sample's axis is 363 days long, and starts on 1 January.
+fn drawn_days(tab: BrowserTab, selector: Str) -> (F64, F64) {
+  (lanes, box) = (tab.bounding_box(css(".lanes")), tab.bounding_box(css(selector)))
+  (((box.x - lanes.x) / lanes.width * 363.0).round(), (box.width / lanes.width * 363.0).round())
+}
+
+test "periods, releases and the decision are drawn on their own days" {
+  tab = open_on(still_waiting())
+  tab.click("$1.50")
+  test_tabs.wait(1s)
+  expect drawn_days(tab, ".asked .period") == (90.0, 91.0)
+  expect drawn_days(tab, ".asked .wait") == (181.0, 22.0)
+  expect drawn_days(tab, ".asked .step.first") == (203.0, 37.0)
+  expect drawn_days(tab, ".asked .step.revised") == (240.0, 63.0)
+  expect drawn_days(tab, ".lanes .future") == (190.0, 173.0)
+}
