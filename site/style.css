@@ -51,6 +51,7 @@ p { margin: 0 }
 
 /* Both drawings hatch whatever lies after the moment that's shown. */
 .future {
+  z-index: 1;
   border-left: 2px solid var(--foreground);
   background: repeating-linear-gradient(-45deg, transparent 0 5px, color-mix(in oklab, var(--foreground) 9%, transparent) 5px 7px);
   animation: draw-curtain 500ms ease-out;

@@ -46,6 +46,12 @@ pub fn right_answer(question: Question) -> Text {
     + "It came out {relative_to(question.decision, question.timeline.released(known))}."
 }
 
+pub fn state_at(question: Question, moment: Stamp) -> Text {
+  name = period_name(question.period())
+  known = question.known_at(moment) else return "{moment.label()}: nothing is out for {name}."
+  "{moment.label()}: {name} stands at {show_pick(question, question.timeline.value(known))}."
+}
+
 fn describe(question: Question, version: Version) -> Text {
   timeline = question.timeline
   released = timeline.released(version)

@@ -20,6 +20,7 @@
 .step.final { top: calc(2 * var(--step)) }
 
 .flag {
+  z-index: 2;
   position: absolute;
   inset-block: 0 -2px;
   padding-inline: 0.3rem;

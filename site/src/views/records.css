@@ -1,7 +1,8 @@
 .clock-note { color: var(--muted-foreground); font-size: 0.82rem }
 .clock-note.shifted { padding-inline: 0.4em; background: var(--highlight); color: var(--foreground); font-weight: 600 }
 
-small { color: var(--muted-foreground) }
+small { display: block; color: var(--muted-foreground); font-size: 0.8rem }
+.when b { display: block }
 .when { font-variant-numeric: tabular-nums }
 footer { display: grid; margin-top: 0.75rem }
 
@@ -13,3 +14,13 @@ footer { display: grid; margin-top: 0.75rem }
 
 .records :global(tr:has(.answer)) { --row-background: var(--success-soft) }
 .records :global(tr:has(.mistake)) { --row-background: var(--destructive-soft) }
+
+.records { container-type: inline-size }
+.records :global(td) { font-size: 0.95rem; line-height: 1.25 }
+
+/* A narrow table wraps its text, so that the buttons never scroll out of sight. */
+@container (max-width: 28rem) {
+  .records :global(:is(td, th)) { padding-inline: 0.25rem; font-size: 0.83rem; white-space: normal }
+  small { font-size: 0.72rem }
+  .choice { min-width: 4.2rem; padding-inline: 0.35rem; gap: 0.1rem }
+}

@@ -1,16 +1,74 @@
+// The timeline's panel. After an answer, the moment can be moved to see what was known at any time.
+import icons { Icon }
+import ../rules/axis { days_of, working_day }
+import ../rules/calendar { Stamp, clock_time, long_date }
 import ../rules/drill { Attempt }
-import ../rules/feedback { picked_version }
+import ../rules/feedback { picked_version, state_at }
 import ../rules/question { Question }
+import ./day_strip { DayStrip }
 import ./lanes { Lanes }
 
 pub view TimeMachine(question: Question, attempt: Attempt?) {
   <section class="panel" aria-label="Timeline">
-    <header><h3>"Timeline"</h3></header>
     if attempt is some(made) {
-      mistake = if made.verdict() == :right { none } else { picked_version(made) }
-      <Lanes question={question} moment={question.decision} mistake={mistake}/>
+      <Explorer attempt={made}/>
     } else {
+      <header>
+        <h3>"Timeline"</h3>
+        <small>"The decision is drawn once you answer."</small>
+      </header>
       <Lanes question={question} moment={none} mistake={none}/>
+      <ul class="legend">
+        <li><span class="covered"></span>"Period covered"</li>
+        <li><span class="waiting"></span>"Not yet published"</li>
+        <li><span class="standing"></span>"A release, until it's revised"</li>
+      </ul>
     }
   </section>
+}
+
+view Explorer(attempt: Attempt) {
+  var day = attempt.case.question.decision.day
+  var minute = attempt.case.question.decision.minute
+
+  live question = attempt.case.question
+  live moment = Stamp { day: @day, minute: @minute }
+  live days = days_of(@question.timeline)
+  live mistake = if attempt.verdict() == :right { none } else { picked_version(attempt) }
+
+  fn go_back() {
+    @day = @question.decision.day
+    @minute = @question.decision.minute
+  }
+
+  <header>
+    <h3>"Timeline"</h3>
+    if @moment == @question.decision {
+      <small>"Drag the handles to travel in time."</small>
+    } else {
+      <button class="link small" on.click={go_back()}>
+        <Icon name={icons.undo_2}/>"Back to the decision"
+      </button>
+    }
+  </header>
+  <Lanes question={@question} moment={@moment} mistake={@mistake}/>
+  <input
+    type="range"
+    aria-label="Day"
+    aria-valuetext={long_date(@day)}
+    min={@days.start}
+    max={@days.end}
+    value={edit @day}
+  />
+  <DayStrip question={@question} moment={@moment} mistake={@mistake}/>
+  <input
+    type="range"
+    aria-label="Time of day"
+    aria-valuetext={clock_time(@minute)}
+    min={working_day.start}
+    max={working_day.end}
+    step="5"
+    value={edit @minute}
+  />
+  <output>{state_at(@question, @moment)}</output>
 }
