@@ -3,6 +3,7 @@ import json
 import test_tabs { BrowserTab, css, open_blank_tab }
 import ./rules/drill { Case, Drill }
 import ./rules/question { Question }
+import ./rules/timeline { Version }
 
 // Opens a new drill whose first case is this question.
 pub fn open_on(question: Question) -> BrowserTab {
@@ -14,3 +15,21 @@ pub fn open_on(question: Question) -> BrowserTab {
 }
 
 pub fn text_of(tab: BrowserTab, selector: Str) -> Text { tab.texts(css(selector)).join(" | ") }
+
+pub fn saved_drill(tab: BrowserTab) -> Drill {
+  json.decode<Drill>(tab.stored(:local, "drill") else panic("nothing is saved"))
+}
+
+pub fn answer_rightly(tab: BrowserTab) {
+  question = saved_drill(tab).case.question
+  match question.answer() {
+    some(value) => tab.click(question.metric.unit.show(value))
+    none => tab.click("Nothing had been published yet")
+  }
+}
+
+pub fn pick_final_revision(tab: BrowserTab) {
+  question = saved_drill(tab).case.question
+  value = question.timeline.value(Version { period: question.asked, stage: :final })
+  tab.click(question.metric.unit.show(value))
+}

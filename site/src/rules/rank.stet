@@ -9,6 +9,12 @@ pub table Rank | title: Str       | right_needed: Int | periods: Int {
 
 pub Rank is Json
 
+pub table Rank.challenge(self) -> Str {
+  :trainee => "The records are tidy, and cover two periods."
+  :analyst => "The records cover three periods, mixed in the order they came out."
+  :senior  => "The records are in no order, and the vendor may keep another clock."
+}
+
 pub fn rank_for(right_answers: Int) -> Rank {
   Rank.all.last_where(rank => rank.right_needed <= right_answers) else :trainee
 }

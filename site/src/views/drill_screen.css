@@ -1,6 +1,7 @@
 .case {
   display: grid;
   grid-template-columns: minmax(0, 10fr) minmax(0, 11fr);
+  grid-template-rows: auto auto 1fr;
   gap: 1rem 1.25rem;
   align-items: start;
 }
@@ -13,12 +14,16 @@
 .decision .eyebrow { color: inherit; opacity: 0.8 }
 .decision strong { font: 700 1.3rem/1.4 var(--font-figures) }
 
-.outcome { display: grid; gap: 1rem; min-width: 0 }
+.outcome { grid-area: 2 / 2 / 4; display: grid; gap: 1rem; min-width: 0 }
 
 .briefing { padding: 1rem 1.15rem; border: 1px dashed var(--input); border-radius: var(--radius) }
-.briefing h3 { margin-bottom: 0.3rem; font-size: 1.3rem }
+.briefing h3 { font-size: 1.3rem }
+.briefing p { margin-top: 0.35rem }
 
+/* In one column, the decision stays in sight while the records scroll under it. */
 @media (max-width: 62rem) {
-  .case { grid-template-columns: minmax(0, 1fr) }
-  .decision { flex: 1 1 auto }
+  .case { display: flex; flex-direction: column; align-items: stretch }
+  .prompt, .outcome { display: contents }
+  .prompt > *, .briefing.opening { order: -1 }
+  .decision { position: sticky; top: 0.25rem; z-index: 5 }
 }

@@ -6,6 +6,7 @@ import ../rules/metrics { period_name }
 import ../session
 import ./records { Records }
 import ./time_machine { TimeMachine }
+import ./tracker { Milestone, Tracker }
 import ./verdict { VerdictCard }
 
 pub view DrillScreen() {
@@ -22,11 +23,13 @@ pub view DrillScreen() {
             "Next case" <Icon name={icons.arrow_right}/>
           </button>
         </VerdictCard>
+        <Milestone profile={session.drill.profile} question={@case.question}/>
       } else {
-        <Briefing/>
+        <Briefing case={@case}/>
       }
       <TimeMachine question={@case.question} attempt={@attempt}/>
     </div>
+    <Tracker profile={session.drill.profile}/>
   </div>
 }
 
@@ -53,14 +56,16 @@ pub view Prompt(case: Case) {
   </header>
 }
 
-view Briefing() {
-  <section class="briefing">
+view Briefing(case: Case) {
+  rank = case.question.rank
+
+  <section class="briefing" class.opening={case.number == 1}>
     <h3>"A backtest that peeks is worthless."</h3>
     <p>
-      "These figures were published late and revised afterward. Pick the latest version for the "
-      "requested period that was released "
-      <em>"before"</em>
+      "These invented figures came out late and were revised. Pick the latest version for the "
+      "requested period that was released " <em>"before"</em>
       " the decision, or say that there was none."
     </p>
+    <p class="muted"><b>"{rank.title} desk. "</b> {rank.challenge()}</p>
   </section>
 }

@@ -6,9 +6,9 @@ small { display: block; color: var(--muted-foreground); font-size: 0.8rem }
 .when { font-variant-numeric: tabular-nums }
 footer { display: grid; margin-top: 0.75rem }
 
-.choice { min-width: 5.5rem; font-weight: 700; font-variant-numeric: tabular-nums }
-.choice:enabled:hover { border-color: var(--foreground); background: var(--foreground); color: var(--paper) }
-.choice:disabled { border-color: transparent; background: none; box-shadow: none; opacity: 1 }
+.choice { min-width: 5.5rem; border: 1.5px solid var(--primary-text); background: var(--paper); color: var(--primary-text); font-weight: 700; font-variant-numeric: tabular-nums }
+.choice:enabled:hover { background: var(--primary-text); color: var(--paper) }
+.choice:disabled { border-color: transparent; background: none; color: var(--foreground); box-shadow: none; opacity: 1 }
 .choice.answer { border-color: var(--known); background: var(--known); color: var(--paper) }
 .choice.mistake { border-color: var(--leak); background: var(--leak); color: var(--paper) }
 

@@ -1,0 +1,59 @@
+// How far an analyst has come: their rank, and their run in each gap.
+import icons { Icon }
+import ../rules/habits { Habit }
+import ../rules/profile { Profile, Standing, Tally, run_to_clear }
+import ../rules/question { Question }
+
+pub view Tracker(profile: Profile) {
+  <section class="tracker" aria-label="Progress">
+    <ul>
+      for habit in Habit.all {
+        <li><b>{habit.title}</b> <Run tally={profile.tally(habit)}/></li>
+      }
+    </ul>
+    <p>{next_goal(profile)}</p>
+  </section>
+}
+
+fn next_goal(profile: Profile) -> Text {
+  if profile.is_signed_off() { return "Every gap is cleared. One slip will open it again." }
+  goal = "Get {run_to_clear} in a row right in each gap to be signed off."
+  next = profile.rank().next() else return goal
+  "{goal} {next.title} is {(next.right_needed - profile.right).with_noun("right answer", "right answers")} away."
+}
+
+pub view Run(tally: Tally) {
+  standing = tally.standing()
+
+  <span class="run {standing.name}">
+    <span class="pips" role="img" aria-label="{tally.progress()} of {run_to_clear} in a row">
+      for pip in 0..run_to_clear { <span class.filled={pip < tally.progress()}></span> }
+    </span>
+    {standing_label(standing)}
+  </span>
+}
+
+table standing_label(standing: Standing) -> Str {
+  :untested   => "Untested"
+  :on_track   => "Under way"
+  :slipped    => "One slip"
+  :blind_spot => "Blind spot"
+  :cleared    => "Cleared"
+}
+
+// Says so if the answer that was just given to `question` earned something.
+pub view Milestone(profile: Profile, question: Question) {
+  if profile.rank() != question.rank {
+    <p class="milestone">
+      <Icon name={icons.trending_up}/>
+      <span><b>"Promoted: {profile.rank().title}. "</b> {profile.rank().challenge()}</span>
+    </p>
+  } else if profile.is_signed_off() {
+    <p class="milestone">
+      <Icon name={icons.award}/>
+      <span>
+        <b>"Signed off. "</b> "You've cleared all four gaps. Carry on for as long as you like."
+      </span>
+    </p>
+  }
+}
