@@ -33,6 +33,16 @@ p { margin: 0 }
 
 .masthead h1 { display: flex; align-items: center; gap: 0.5rem; font-size: 1.4rem }
 
+.masthead [role="tablist"] { margin: 0 0 0 auto; border: 0; box-shadow: none }
+[role="tabpanel"] { margin: 0; padding: 0; outline: none }
+
+/* The screens that are read from top to bottom. */
+.screen { display: grid; grid-template-columns: minmax(0, 1fr); gap: 1.25rem }
+.screen > header { display: flex; flex-wrap: wrap; align-items: end; justify-content: space-between; gap: 1rem 2rem }
+.screen > header hgroup { flex: 1 1 24rem; max-width: 50rem }
+.screen > header h2 { font-size: clamp(1.45rem, 2.6vw, 2.05rem); line-height: 1.25 }
+.screen > header h2 + p { margin-top: 0.35rem; color: var(--foreground) }
+
 .eyebrow {
   color: var(--muted-foreground);
   font-size: 0.72rem;
@@ -76,6 +86,7 @@ p { margin: 0 }
 @media (max-width: 40rem) {
   .page { padding-inline: 0.75rem }
   .panel { padding-inline: 0.75rem }
+  .masthead [role="tablist"] { margin: 0 }
 }
 
 @media (prefers-reduced-motion: reduce) {

@@ -1,14 +1,41 @@
 import icons { Icon }
 import site
+import widgets/dialog
+import widgets/tabs
 import ./views/drill_screen { DrillScreen }
+import ./views/report_screen { ReportScreen }
 
 const config = site.Config { base: "./" }
+
+table Screen | label: Str {
+  drill      | "Drill"
+  report     | "Your habits"
+}
+
+var screen = Screen.drill
 
 view Page() {
   <div class="page">
     <header class="masthead">
       <h1><Icon name={icons.history}/>"What Was Known Then"</h1>
+      <tabs.Tabs
+        id="screens"
+        aria-label="Screens"
+        items={Screen.all}
+        selected={@screen}
+        on.select={@screen = value}
+      >
+        view label(tab) { "{tab.label}" }
+      </tabs.Tabs>
     </header>
-    <main><DrillScreen/></main>
+    <main>
+      <tabs.Panel id="screens">
+        match @screen {
+          :drill => <DrillScreen/>
+          :report => <ReportScreen on.drill={@screen = :drill}/>
+        }
+      </tabs.Panel>
+    </main>
+    <dialog.ConfirmDialog/>
   </div>
 }

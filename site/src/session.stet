@@ -16,4 +16,6 @@ pub fn advance() {
   @saved.change(it => it.advance(seed))
 }
 
+pub fn start_over() { @saved.set(Drill(new_seed())) }
+
 pub fn new_seed() -> Size { Random.below(1_000_000_000) }

@@ -1,0 +1,90 @@
+// What the drill has recognized in an analyst's answers.
+import widgets/dialog
+import ../rules/feedback { advice }
+import ../rules/habits { Habit }
+import ../rules/profile { Profile, Tally }
+import ../session
+import ./gap_sketch { GapSketch }
+import ./tracker { Run }
+
+pub view ReportScreen(on.drill) {
+  live profile = session.drill.profile
+
+  action start_over() {
+    skip if running
+
+    detail = "Your answers, your rank and what the drill has learned about you will be erased."
+    if await dialog.confirm("Start over?", detail: detail, accept: "Erase", is_destructive: true) {
+      session.start_over()
+      await on.drill()
+    }
+  }
+
+  (title, finding) = summary(@profile)
+
+  <div class="screen">
+    <header>
+      <hgroup>
+        <p class="eyebrow">
+          "{@profile.rank().title} · {@profile.right} of {@profile.answered} right"
+        </p>
+        <h2>{title}</h2>
+        <p>{finding}</p>
+      </hgroup>
+      <div class="row">
+        if @profile.answered > 0 {
+          <button class="ghost" on.click={start_over()}>"Start over"</button>
+        }
+        <button class="primary" on.click={on.drill()}>"Go to the drill"</button>
+      </div>
+    </header>
+    <div class="habits">
+      for habit in Habit.all { <HabitCard habit={habit} tally={@profile.tally(habit)}/> }
+    </div>
+  </div>
+}
+
+fn summary(profile: Profile) -> (Text, Text) {
+  if profile.answered == 0 {
+    return (
+      "Nothing is known about you yet.",
+      "Each wrong pick points to its source, so a few cases will show which of these habits you have.",
+    )
+  }
+
+  if profile.is_signed_off() {
+    return (
+      "You're signed off.",
+      "You've cleared all four gaps, so your backtests can be believed.",
+    )
+  }
+
+  worst = profile.worst_habit()
+    else return (
+      "No habit stands against you.",
+      "The drill will go on trying all four gaps until you've cleared them.",
+    )
+
+  title = if profile.tally(worst).standing() == :blind_spot {
+    "Your blind spot"
+  } else {
+    "One slip to watch"
+  }
+
+  (
+    "{title}: {worst.title.lower_ascii()}.",
+    "New timelines will keep putting the decision {worst.gap_name}.",
+  )
+}
+
+view HabitCard(habit: Habit, tally: Tally) {
+  <section class="habit panel" class.open={tally.open_slips > 0}>
+    <header><h3>{habit.title}</h3> <Run tally={tally}/></header>
+    <GapSketch habit={habit}/>
+    <p>{advice(habit)}</p>
+    <dl>
+      <div><dt>"Slips"</dt><dd>"{tally.slips}"</dd></div>
+      <div><dt>"Right in this gap"</dt><dd>"{tally.passed} of {tally.seen}"</dd></div>
+    </dl>
+  </section>
+}

@@ -1,0 +1,48 @@
+import test_tabs { css, open_tab }
+import ../pages { answer_rightly, open_on, pick_final_revision, text_of }
+import ../rules/samples { close_call }
+
+with test_tabs
+
+test "before any answer, the report says so" {
+  tab = open_tab("/")
+  tab.click("Your habits")
+  expect text_of(tab, "h2") == "Nothing is known about you yet."
+  expect not tab.is_visible("Start over")
+  tab.click("Go to the drill")
+  expect tab.is_visible("Vendor's records")
+}
+
+test "the report names the blind spot, and counts slips and answers by gap" {
+  tab = open_on(close_call())
+  pick_final_revision(tab)
+  tab.click("Your habits")
+  expect text_of(tab, "h2") == "One slip to watch: final revision."
+
+  tab.click("Drill")
+  tab.click("Next case")
+  pick_final_revision(tab)
+  tab.click("Next case")
+  answer_rightly(tab)
+  tab.click("Your habits")
+  expect tab.texts(css("hgroup > *")) == [
+    "Trainee · 1 of 3 right",
+    "Your blind spot: final revision.",
+    "New timelines will keep putting the decision between a release and its revision.",
+  ]
+  expect text_of(tab, ".habit dd") == "0 | 0 of 0 | 2 | 1 of 2 | 0 | 0 of 1 | 0 | 0 of 0"
+}
+
+test "starting over asks first, and then erases everything" {
+  tab = open_on(close_call())
+  tab.click("$1.42")
+  tab.click("Your habits")
+  tab.click("Start over")
+  tab.press("escape")
+  expect text_of(tab, "hgroup .eyebrow") == "Trainee · 1 of 1 right"
+
+  tab.click("Start over")
+  tab.click("Erase")
+  expect text_of(tab, ".run") == "Untested | Untested | Untested | Untested"
+  expect not tab.is_disabled("Nothing had been published yet")
+}
