@@ -5,6 +5,7 @@ import ../rules/habits { Habit }
 import ../rules/profile { Profile, Tally }
 import ../session
 import ./gap_sketch { GapSketch }
+import ./history { History }
 import ./tracker { Run }
 
 pub view ReportScreen(on.drill) {
@@ -41,6 +42,7 @@ pub view ReportScreen(on.drill) {
     <div class="habits">
       for habit in Habit.all { <HabitCard habit={habit} tally={@profile.tally(habit)}/> }
     </div>
+    <History attempts={session.drill.attempts}/>
   </div>
 }
 

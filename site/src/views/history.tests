@@ -1,0 +1,35 @@
+import test_tabs { css, open_tab }
+import ../pages { answer_rightly, open_on, text_of }
+import ../rules/samples { close_call, still_waiting }
+
+with test_tabs
+
+test "an empty history says what will be there" {
+  tab = open_tab("/")
+  tab.click("Your habits")
+  expect tab.is_visible("The cases that you answer will be listed here.")
+}
+
+test "cases are listed newest first, with the pick and the answer" {
+  tab = open_on(still_waiting())
+  tab.click("$1.50")
+  tab.click("Next case")
+  answer_rightly(tab)
+  tab.click("Your habits")
+  expect text_of(tab, ".history .badge") == "Clean | Period's end"
+  expect text_of(tab, ".history tbody tr:last-child td")
+    == "1 | Orrin & Vale, Q2 2019 earnings per share | $1.50 | Nothing | Period's end | Review"
+}
+
+test "an old case opens as it was answered" {
+  tab = open_on(close_call())
+  tab.click("$1.31")
+  tab.click("Next case")
+  answer_rightly(tab)
+  tab.click("Your habits")
+  tab.click("Review case 1")
+  expect text_of(tab, "dialog .verdict h3") == "You used a release from after the close."
+  expect text_of(tab, "dialog output") == "Thu 30 May 2019 at 16:00: Q1 2019 stands at $1.42."
+  tab.click("Close")
+  expect tab.count(css("dialog")) == 0
+}
