@@ -69,6 +69,12 @@ p { margin: 0 }
 
 @keyframes draw-curtain { from { left: 100% } }
 
+/* Each backtest has one color, in the chart and in its table. */
+.honest { --line: var(--foreground) }
+.period_end { --line: light-dark(#2a78b0, #6db8ec) }
+.final_revision { --line: light-dark(#c58600, #f0c04a) }
+.after_close { --line: var(--leak) }
+
 .stamp {
   padding: 0.1rem 0.55rem;
   border: 3px double;

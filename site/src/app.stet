@@ -3,6 +3,7 @@ import site
 import widgets/dialog
 import widgets/tabs
 import ./views/drill_screen { DrillScreen }
+import ./views/lab_screen { LabScreen }
 import ./views/report_screen { ReportScreen }
 
 const config = site.Config { base: "./" }
@@ -10,6 +11,7 @@ const config = site.Config { base: "./" }
 table Screen | label: Str {
   drill      | "Drill"
   report     | "Your habits"
+  lab        | "Why it matters"
 }
 
 var screen = Screen.drill
@@ -32,6 +34,7 @@ view Page() {
       <tabs.Panel id="screens">
         match @screen {
           :drill => <DrillScreen/>
+          :lab => <LabScreen/>
           :report => <ReportScreen on.drill={@screen = :drill}/>
         }
       </tabs.Panel>
