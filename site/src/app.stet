@@ -17,7 +17,7 @@ table Screen | label: Str {
 var screen = Screen.drill
 
 view Page() {
-  <div class="page">
+  <div class="page" on.keydown={if @screen == :drill { drill_screen.press(event) }}>
     <header class="masthead">
       <h1><Icon name={icons.history}/>"What Was Known Then"</h1>
       <tabs.Tabs

@@ -11,12 +11,12 @@ test "a case shows its question, its decision and every record" {
   expect text_of(tab, ".decision > *")
     == "Your backtest decides at the close | Thu 30 May 2019, 16:00"
   expect tab.texts(css(".records td")).chunks(4).map(row => row.join(", ")) == [
-    "Q1 2019 ends 31 Mar, First release, Thu 25 Apr 2019 08:30, $1.42",
-    "Q1 2019 ends 31 Mar, Revision, Thu 30 May 2019 16:05, $1.31",
-    "Q1 2019 ends 31 Mar, Final revision, Tue 6 Aug 2019 10:00, $1.18",
-    "Q2 2019 ends 30 Jun, First release, Tue 23 Jul 2019 16:30, $1.50",
-    "Q2 2019 ends 30 Jun, Revision, Thu 29 Aug 2019 07:00, $1.56",
-    "Q2 2019 ends 30 Jun, Final revision, Thu 31 Oct 2019 14:00, $1.61",
+    "Q1 2019 ends 31 Mar, First release, Thu 25 Apr 2019 08:30, 1 $1.42",
+    "Q1 2019 ends 31 Mar, Revision, Thu 30 May 2019 16:05, 2 $1.31",
+    "Q1 2019 ends 31 Mar, Final revision, Tue 6 Aug 2019 10:00, 3 $1.18",
+    "Q2 2019 ends 30 Jun, First release, Tue 23 Jul 2019 16:30, 4 $1.50",
+    "Q2 2019 ends 30 Jun, Revision, Thu 29 Aug 2019 07:00, 5 $1.56",
+    "Q2 2019 ends 30 Jun, Final revision, Thu 31 Oct 2019 14:00, 6 $1.61",
   ]
   expect tab.count(css(".answer, .mistake, .verdict")) == 0
 }
@@ -79,4 +79,26 @@ test "damaged progress gives way to a new drill" {
   tab.reload()
   tab.click("Nothing had been published yet")
   expect tab.is_visible("Next case")
+}
+
+test "a digit picks the row that shows it, and N moves on" {
+  tab = open_on(Question { ..close_call(), rank: :analyst })
+  expect tab.texts(css(".choice"))[2] == "3 $1.50"
+  tab.press("n")
+  tab.press("9")
+  expect tab.count(css(".verdict")) == 0
+
+  tab.press("3")
+  tab.press("1")
+  expect text_of(tab, ".choice.mistake") == "$1.50"
+  tab.press("n")
+  tab.press("0")
+  expect text_of(tab, ".prompt hgroup p").starts_with("Case 2 ") and tab.is_focused("Next case")
+}
+
+test "keys do nothing while the drill is out of sight" {
+  tab = open_on(close_call())
+  tab.click("Your habits")
+  tab.press("1")
+  expect text_of(tab, "h2") == "Nothing is known about you yet."
 }

@@ -1,4 +1,6 @@
 import icons { Icon }
+import widgets/shortcuts
+import ../keys
 import ../rules/calendar { clock_time, long_date }
 import ../rules/drill { Case }
 import ../rules/feedback { occasion }
@@ -9,17 +11,19 @@ import ./time_machine { TimeMachine }
 import ./tracker { Milestone, Tracker }
 import ./verdict { VerdictCard }
 
+var listener = shortcuts.Listener()
+
 pub view DrillScreen() {
   live case = session.drill.case
   live attempt = session.drill.attempt()
 
   <div class="case" key={@case.number}>
     <Prompt case={@case}/>
-    <Records question={@case.question} attempt={@attempt} on.pick={session.answer(@case, value)}/>
+    <Records question={@case.question} attempt={@attempt} on.pick={answer(@case, value)}/>
     <div class="outcome">
       if @attempt is some(attempt) {
         <VerdictCard attempt={attempt}>
-          <button class="primary" autofocus on.click={next_case()}>
+          <button id="next" class="primary" aria-keyshortcuts="n" on.click={next_case()}>
             "Next case" <Icon name={icons.arrow_right}/>
           </button>
         </VerdictCard>
@@ -31,6 +35,20 @@ pub view DrillScreen() {
     </div>
     <Tracker profile={session.drill.profile}/>
   </div>
+}
+
+pub fn press(key: KeyEvent) {
+  move = @listener.press(key, keys.commands(session.drill)) else return
+  match move {
+    :pick(pick) => answer(session.drill.case, pick)
+    :next_case => next_case()
+  }
+}
+
+// Moving the focus also brings the verdict into sight on a phone.
+fn answer(seen: Case, pick: Int?) {
+  session.answer(seen, pick)
+  Window.focus("next")
 }
 
 fn next_case() {

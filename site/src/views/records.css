@@ -12,6 +12,9 @@ footer { display: grid; margin-top: 0.75rem }
 .choice.answer { border-color: var(--known); background: var(--known); color: var(--paper) }
 .choice.mistake { border-color: var(--leak); background: var(--leak); color: var(--paper) }
 
+kbd { min-width: 0; margin-right: 0.15rem; padding: 0 0.45rem 0 0; border: 0; border-right: 1px solid var(--rule); border-radius: 0; background: none; box-shadow: none; color: inherit; font-size: 0.7rem; font-weight: 400; opacity: 0.75 }
+@media (pointer: coarse) { kbd { display: none } }
+
 .records :global(tr:has(.answer)) { --row-background: var(--success-soft) }
 .records :global(tr:has(.mistake)) { --row-background: var(--destructive-soft) }
 
@@ -22,5 +25,6 @@ footer { display: grid; margin-top: 0.75rem }
 @container (max-width: 28rem) {
   .records :global(:is(td, th)) { padding-inline: 0.25rem; font-size: 0.83rem; white-space: normal }
   small { font-size: 0.72rem }
+  kbd { display: none }
   .choice { min-width: 4.2rem; padding-inline: 0.35rem; gap: 0.1rem }
 }

@@ -9,13 +9,23 @@ import ../rules/metrics { period_name }
 import ../rules/question { Question }
 import ../rules/timeline { Version }
 
-data Record { period: Text, ended: Text, stage: Text, date: Text, time: Text, value: Int }
+data Record {
+  digit: Int,
+  period: Text,
+  ended: Text,
+  stage: Text,
+  date: Text,
+  time: Text,
+  value: Int,
+}
+
 Record is fields.Fields
 
-fn record_of(question: Question, version: Version) -> Record {
+fn record_of(question: Question, version: Version, digit: Int) -> Record {
   period = question.timeline.periods[version.period]
   stamp = question.vendor_stamp(version)
   Record {
+    digit,
     period: period_name(period),
     ended: short_date(period.last_day),
     stage: version.stage.label,
@@ -26,7 +36,8 @@ fn record_of(question: Question, version: Version) -> Record {
 }
 
 pub view Records(question: Question, attempt: Attempt?, on.pick: Int?) {
-  live records = question.records().map(version => record_of(question, version))
+  live versions = question.records()
+  live records = List.filled_by(@versions.size, row => record_of(question, @versions[row], row + 1))
 
   // The columns don't sort, since reading an untidy file is part of the drill.
   live columns = [
@@ -55,18 +66,20 @@ pub view Records(question: Question, attempt: Attempt?, on.pick: Int?) {
             question={question}
             attempt={attempt}
             pick={record.value}
+            digit={record.digit}
             on.pick={on.pick(value)}
           />
         }
       }
     </data_table.Table>
     <footer>
-      <Choice question={question} attempt={attempt} pick={none} on.pick={on.pick(value)}/>
+      <Choice question={question} attempt={attempt} pick={none} digit={0} on.pick={on.pick(value)}/>
     </footer>
   </section>
 }
 
-view Choice(question: Question, attempt: Attempt?, pick: Int?, on.pick: Int?) {
+// `digit` is the key that makes the same pick.
+view Choice(question: Question, attempt: Attempt?, pick: Int?, digit: Int, on.pick: Int?) {
   is_answer = attempt is not none and pick == question.answer()
   is_mistake = attempt is some(made) and made.pick == pick and not is_answer
 
@@ -74,9 +87,11 @@ view Choice(question: Question, attempt: Attempt?, pick: Int?, on.pick: Int?) {
     class="choice"
     class.answer={is_answer}
     class.mistake={is_mistake}
+    aria-keyshortcuts="{digit}"
     disabled={attempt is not none}
     on.click={on.pick(pick)}
   >
+    if attempt is none { <kbd aria-hidden="true">"{digit}"</kbd> }
     if is_answer { <Icon name={icons.check}/> }
     if is_mistake { <Icon name={icons.x}/> }
     if pick is none { "Nothing had been published yet" } else { {show_pick(question, pick)} }
