@@ -54,7 +54,7 @@ test "a slip is traced to its source, and the next case is put in the same gap" 
   tab.click("Nothing had been published yet")
   expect text_of(tab, ".verdict h3") == "That's what was known."
   expect text_of(tab, ".verdict small")
-    == "This decision was placed between a period's end and its first release, because you've slipped there once."
+    == "This decision was placed between a period's end and its first release, since you've made that slip once."
 }
 
 test "an answer can't be changed, even by reloading" {

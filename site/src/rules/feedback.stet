@@ -1,5 +1,5 @@
-// What the drill says about an answer. Every time in it is on the exchange's clock.
-import ./calendar { Stamp, market_close, time_between }
+// What the drill says about an answer. Times are on the exchange's clock unless it says otherwise.
+import ./calendar { Stamp, clock_time, market_close, market_open, time_between }
 import ./drill { Attempt, Case }
 import ./habits { Habit }
 import ./metrics { period_name }
@@ -39,7 +39,7 @@ pub fn right_answer(question: Question) -> Text {
   known = question.known_at(question.decision) else {
     first = question.period().first
     return "Nothing had been published for {period_name(question.period())}. Its first release "
-      + "came on {first.label()}, {relative_to(question.decision, first)}."
+      + "came on {release_time(question, first)}, {relative_to(question.decision, first)}."
   }
 
   "The answer is {show_pick(question, question.answer())}, the {known.stage.label.lower_ascii()}. "
@@ -56,8 +56,15 @@ fn describe(question: Question, version: Version) -> Text {
   timeline = question.timeline
   released = timeline.released(version)
   "{show_pick(question, timeline.value(version))} is the {version.stage.label.lower_ascii()} for "
-    + "{period_name(timeline.periods[version.period])}. It came out on {released.label()}, "
+    + "{period_name(timeline.periods[version.period])}. It came out on {release_time(question, released)}, "
     + "{relative_to(question.decision, released)}."
+}
+
+// A vendor's own stamp is given too, or the sentence would seem to contradict the records.
+fn release_time(question: Question, released: Stamp) -> Text {
+  if question.vendor_offset == 0 { return released.label() }
+  stamped = clock_time(question.on_vendor_clock(released).minute)
+  "{released.label()} ({stamped} on the vendor's clock)"
 }
 
 fn relative_to(decision: Stamp, released: Stamp) -> Text {
@@ -71,7 +78,7 @@ fn relative_to(decision: Stamp, released: Stamp) -> Text {
 
 pub table advice(habit: Habit) -> Str {
   :period_end     => "A period has to be counted before it's reported. Go by the release time, never by the day it ends."
-  :final_revision => "Today's database shows the corrected number. Your backtest may only have the one that was out."
+  :final_revision => "A database shows today's corrected number. Use the one that was out at the time."
   :after_close    => "The same date isn't enough. Compare the times, and on the same clock."
   :overcaution    => "A number is fair to use as soon as it's out. Ignoring it tests a slower strategy than yours."
 }
@@ -80,14 +87,15 @@ pub table advice(habit: Habit) -> Str {
 pub fn why_this_case(case: Case) -> Text {
   placed = "This decision was placed {case.question.gap.gap_name}"
   match case.reason {
-    :aimed(1) => "{placed}, because you've slipped there once."
-    :aimed(slips) => "{placed}, because you've slipped there {slips} times."
+    :aimed(1) => "{placed}, since you've made that slip once."
+    :aimed(slips) => "{placed}, since you've made that slip {slips} times."
     :mixed_in => "{placed}, as a change from the gap you're working on."
     :survey => "{placed}."
   }
 }
 
 pub fn occasion(decision: Stamp) -> Str {
+  if decision.minute == market_open { return "at the open" }
   if decision.minute == market_close { return "at the close" }
   if decision.minute < market_close { "before the close" } else { "after the close" }
 }

@@ -44,3 +44,16 @@ test "a vendor's clock is said to be ahead or behind" {
   expect clock_note(Question { ..close_call(), vendor_offset: 5 })
     == "This vendor's clock is 5 hours ahead of the exchange's."
 }
+
+test "a release from a vendor with its own clock is told on both clocks" {
+  expect source_of_mistake(attempt(Question { ..close_call(), vendor_offset: -3 }, 131))
+    == "$1.31 is the revision for Q1 2019. It came out on Thu 30 May 2019 at 16:05 "
+      + "(13:05 on the vendor's clock), 5 minutes after your decision."
+}
+
+test "a decision's time is named by the trading day" {
+  times =
+    [(9, 30), (15, 55), (16, 0), (18, 0)].map(((hour, minute)) => at("2019-05-30", hour, minute))
+  expect times.map(time => "{occasion(time)}")
+    == ["at the open", "before the close", "at the close", "after the close"]
+}

@@ -4,7 +4,7 @@ import ./calendar { is_trading_day }
 fn slow_answer(question: Question) -> Int? {
   var best: (Int, Int)? = none
   for record in question.records() {
-    stamp = question.vendor_stamp(record)
+    stamp = question.on_vendor_clock(question.timeline.released(record))
     released = (stamp.day * 24 - question.vendor_offset) * 60 + stamp.minute
     is_out = released < question.decision.day * 24 * 60 + question.decision.minute
     if record.period == question.asked and is_out and released > (best?.0 else 0) {

@@ -87,6 +87,6 @@ pub fn Question.records(self) -> List<Version> {
   versions
 }
 
-pub fn Question.vendor_stamp(self, version: Version) -> Stamp {
-  @timeline.released(version).plus_minutes(@vendor_offset * 60)
+pub fn Question.on_vendor_clock(self, stamp: Stamp) -> Stamp {
+  stamp.plus_minutes(@vendor_offset * 60)
 }

@@ -26,6 +26,6 @@ test "an analyst's records are in the order of their release" {
 
 test "the vendor's clock changes a stamp, and not the answer" {
   question = Question { ..close_call(), vendor_offset: -3 }
-  expect question.vendor_stamp(Version { period: 0, stage: :revised }) == at("2019-05-30", 13, 5)
+  expect question.on_vendor_clock(question.period().revised) == at("2019-05-30", 13, 5)
   expect question.answer() == 142
 }

@@ -23,7 +23,7 @@ Record is fields.Fields
 
 fn record_of(question: Question, version: Version, digit: Int) -> Record {
   period = question.timeline.periods[version.period]
-  stamp = question.vendor_stamp(version)
+  stamp = question.on_vendor_clock(question.timeline.released(version))
   Record {
     digit,
     period: period_name(period),
