@@ -11,12 +11,12 @@ test "a case shows its question, its decision and every record" {
   expect text_of(tab, ".decision > *")
     == "Your backtest decides at the close | Thu 30 May 2019, 16:00"
   expect tab.texts(css(".records td")).chunks(4).map(row => row.join(", ")) == [
-    "Q1 2019 ends 31 Mar, First release, Thu 25 Apr 2019 08:30, 1 $1.42",
-    "Q1 2019 ends 31 Mar, Revision, Thu 30 May 2019 16:05, 2 $1.31",
-    "Q1 2019 ends 31 Mar, Final revision, Tue 6 Aug 2019 10:00, 3 $1.18",
-    "Q2 2019 ends 30 Jun, First release, Tue 23 Jul 2019 16:30, 4 $1.50",
-    "Q2 2019 ends 30 Jun, Revision, Thu 29 Aug 2019 07:00, 5 $1.56",
-    "Q2 2019 ends 30 Jun, Final revision, Thu 31 Oct 2019 14:00, 6 $1.61",
+    "Q1 2019 ends 31 Mar, First release, 25 Apr 2019 08:30, 1 $1.42",
+    "Q1 2019 ends 31 Mar, Revision, 30 May 2019 16:05, 2 $1.31",
+    "Q1 2019 ends 31 Mar, Final revision, 6 Aug 2019 10:00, 3 $1.18",
+    "Q2 2019 ends 30 Jun, First release, 23 Jul 2019 16:30, 4 $1.50",
+    "Q2 2019 ends 30 Jun, Revision, 29 Aug 2019 07:00, 5 $1.56",
+    "Q2 2019 ends 30 Jun, Final revision, 31 Oct 2019 14:00, 6 $1.61",
   ]
   expect tab.count(css(".answer, .mistake, .verdict")) == 0
 }
@@ -24,7 +24,7 @@ test "a case shows its question, its decision and every record" {
 test "a vendor with its own clock says so, and its stamps are on that clock" {
   tab = open_on(Question { ..close_call(), vendor_offset: -3 })
   expect tab.is_visible("This vendor's clock is 3 hours behind the exchange's.")
-  expect tab.texts(css(".when"))[1] == "Thu 30 May 2019 13:05"
+  expect tab.texts(css(".when"))[1] == "30 May 2019 13:05"
 }
 
 test "each pick gets its own verdict" {

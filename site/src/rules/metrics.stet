@@ -57,7 +57,11 @@ pub fn Unit.show(self, value: Int) -> Text {
 
 // As in "Q1 2019" or "Mar 2019".
 pub fn period_name(period: Period) -> Text {
+  "{short_period_name(period)} {date_of(period.first_day).year}"
+}
+
+pub fn short_period_name(period: Period) -> Text {
   (start, end) = (date_of(period.first_day), date_of(period.last_day))
-  if start.month == end.month { return "{month_name(period.first_day)} {start.year}" }
-  "Q{end.month / 3} {end.year}"
+  if start.month == end.month { return month_name(period.first_day) }
+  "Q{end.month / 3}"
 }

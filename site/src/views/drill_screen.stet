@@ -1,11 +1,9 @@
 import icons { Icon }
 import widgets/shortcuts
 import ../keys
-import ../rules/calendar { clock_time, long_date }
 import ../rules/drill { Case }
-import ../rules/feedback { occasion }
-import ../rules/metrics { period_name }
 import ../session
+import ./prompt { Prompt }
 import ./records { Records }
 import ./time_machine { TimeMachine }
 import ./tracker { Milestone, Tracker }
@@ -17,7 +15,7 @@ pub view DrillScreen() {
   live case = session.drill.case
   live attempt = session.drill.attempt()
 
-  <div class="case" key={@case.number}>
+  <div class="case" class.unanswered={@attempt is none} key={@case.number}>
     <Prompt case={@case}/>
     <Records question={@case.question} attempt={@attempt} on.pick={answer(@case, value)}/>
     <div class="outcome">
@@ -54,24 +52,6 @@ fn answer(seen: Case, pick: Int?) {
 fn next_case() {
   session.advance()
   Window.focus("question")
-}
-
-pub view Prompt(case: Case) {
-  question = case.question
-
-  <header class="prompt">
-    <hgroup>
-      <p class="eyebrow">"Case {case.number} · {question.publisher}"</p>
-      <h2 id="question" tabindex="-1">
-        "What was known of " <mark>{period_name(question.period())}</mark>
-        " {question.metric.label}?"
-      </h2>
-    </hgroup>
-    <p class="decision">
-      <span class="eyebrow">"Your backtest decides {occasion(question.decision)}"</span>
-      <strong>"{long_date(question.decision.day)}, {clock_time(question.decision.minute)}"</strong>
-    </p>
-  </header>
 }
 
 view Briefing(case: Case) {

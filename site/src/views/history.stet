@@ -5,7 +5,7 @@ import widgets/dialog
 import ../rules/drill { Attempt, attempts_kept }
 import ../rules/feedback { show_pick }
 import ../rules/metrics { period_name }
-import ./drill_screen { Prompt }
+import ./prompt { Prompt }
 import ./time_machine { TimeMachine }
 import ./verdict { VerdictCard }
 

@@ -10,7 +10,7 @@
 .lane { --ink: var(--muted-foreground); position: relative; height: calc(3 * var(--step) + 0.35rem); margin-top: 0.25rem }
 .lane.asked { --ink: var(--foreground) }
 
-.period { top: 0; height: var(--step); border-radius: 3px; background: var(--rule); font-size: 0.7rem; font-weight: 600; line-height: var(--step); text-align: center; white-space: nowrap; display: flex; justify-content: end; padding-inline: 0.3rem }
+.period { top: 0; height: var(--step); border-radius: 3px; background: var(--rule); font-size: 0.7rem; font-weight: 600; line-height: var(--step); padding-inline: 0.35rem }
 .asked .period { background: var(--highlight) }
 .wait { top: 0; height: var(--step); border-bottom: 2px dotted var(--ink) }
 

@@ -2,7 +2,7 @@
 import ../rules/axis { Axis, days_of, month_starts }
 import ../rules/calendar { Stamp, month_name }
 import ../rules/feedback { show_pick }
-import ../rules/metrics { period_name }
+import ../rules/metrics { short_period_name }
 import ../rules/question { Question }
 import ../rules/timeline { Stage, Version }
 
@@ -27,7 +27,7 @@ pub view Lanes(question: Question, moment: Stamp?, mistake: Version?) {
           style.left="{@days.percent(period.first_day)}%"
           style.width="{@days.width(period.first_day, period.last_day + 1)}%"
         >
-          {period_name(period)}
+          {short_period_name(period)}
         </span>
         <span
           class="wait"

@@ -6,7 +6,7 @@ with test_tabs
 
 test "the drawing gives nothing away until there's an answer" {
   tab = open_on(close_call())
-  expect text_of(tab, ".lane.asked .period, .lane.asked .flag") == "Q1 2019 | $1.42 | $1.31 | $1.18"
+  expect text_of(tab, ".lane.asked .period, .lane.asked .flag") == "Q1 | $1.42 | $1.31 | $1.18"
   expect tab.count(css(".future, .known, .unreleased")) == 0
 
   tab.click("$1.18")

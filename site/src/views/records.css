@@ -18,12 +18,12 @@ kbd { min-width: 0; margin-right: 0.15rem; padding: 0 0.45rem 0 0; border: 0; bo
 .records :global(tr:has(.answer)) { --row-background: var(--success-soft) }
 .records :global(tr:has(.mistake)) { --row-background: var(--destructive-soft) }
 
-.records { container-type: inline-size }
 .records :global(td) { font-size: 0.95rem; line-height: 1.25 }
 
 /* A narrow table wraps its text, so that the buttons never scroll out of sight. */
-@container (max-width: 28rem) {
+@media (max-width: 34rem) {
   .records :global(:is(td, th)) { padding-inline: 0.25rem; font-size: 0.83rem; white-space: normal }
+  b, small, .when { white-space: nowrap }
   small { font-size: 0.72rem }
   kbd { display: none }
   .choice { min-width: 4.2rem; padding-inline: 0.35rem; gap: 0.1rem }

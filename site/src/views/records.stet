@@ -2,7 +2,7 @@
 import fields
 import icons { Icon }
 import extra/data_table
-import ../rules/calendar { clock_time, date_of, long_date, short_date }
+import ../rules/calendar { clock_time, date_of, short_date }
 import ../rules/drill { Attempt }
 import ../rules/feedback { clock_note, show_pick }
 import ../rules/metrics { period_name }
@@ -29,7 +29,7 @@ fn record_of(question: Question, version: Version, digit: Int) -> Record {
     period: period_name(period),
     ended: short_date(period.last_day),
     stage: version.stage.label,
-    date: long_date(stamp.day),
+    date: "{short_date(stamp.day)} {date_of(stamp.day).year}",
     time: clock_time(stamp.minute),
     value: question.timeline.value(version),
   }

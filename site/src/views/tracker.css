@@ -1,4 +1,4 @@
-ul { display: grid; grid-template-columns: repeat(auto-fit, minmax(7.5rem, 1fr)); gap: 0.5rem; margin: 0; padding: 0; list-style: none }
+ul { display: grid; grid-template-columns: repeat(4, 1fr); gap: 0.5rem; margin: 0; padding: 0; list-style: none }
 li { display: grid; gap: 0.1rem; margin: 0; padding-top: 0.4rem; border-top: 2px solid var(--rule); font-size: 0.88rem }
 li:has(.blind_spot, .slipped) { border-color: var(--leak) }
 li:has(.cleared) { border-color: var(--known) }
@@ -14,6 +14,6 @@ li:has(.cleared) { border-color: var(--known) }
 
 .milestone { display: flex; align-items: center; gap: 0.6rem; padding: 0.6rem 1.15rem; border-radius: var(--radius); background: var(--highlight) }
 
-@media (max-width: 40rem) {
+@media (max-width: 40rem), (62rem < width < 76rem) {
   ul { grid-template-columns: 1fr 1fr }
 }
