@@ -10,6 +10,7 @@
   --desk: light-dark(#f4efe4, #151412);
   --paper: light-dark(#fffdf8, #201e1b);
   --rule: light-dark(#ddd4c1, #3b3730);
+  --hatching: color-mix(in oklab, var(--foreground) 9%, transparent);
   --highlight: light-dark(#ffe28a, #5d4a10);
   --known: light-dark(#1c6b4a, #6fd0a1);
   --leak: light-dark(#b3301d, #ff9480);
@@ -38,7 +39,15 @@ p { margin: 0 }
 
 /* The screens that are read from top to bottom. */
 .screen { display: grid; grid-template-columns: minmax(0, 1fr); gap: 1.25rem }
-.screen > header { display: flex; flex-wrap: wrap; align-items: end; justify-content: space-between; gap: 1rem 2rem }
+
+.screen > header {
+  display: flex;
+  flex-wrap: wrap;
+  align-items: end;
+  justify-content: space-between;
+  gap: 1rem 2rem;
+}
+
 .screen > header hgroup { flex: 1 1 24rem; max-width: 50rem }
 .screen > header h2 { font-size: clamp(1.45rem, 2.6vw, 2.05rem); line-height: 1.25 }
 .screen > header h2 + p { margin-top: 0.35rem; color: var(--foreground) }
@@ -51,8 +60,23 @@ p { margin: 0 }
   text-transform: uppercase;
 }
 
-.panel { min-width: 0; padding: 1rem 1.15rem; border: 1px solid var(--rule); border-radius: var(--radius); background: var(--paper) }
-.panel > header { display: flex; flex-wrap: wrap; align-items: baseline; justify-content: space-between; gap: 0.25rem 1rem; margin-bottom: 0.6rem }
+.panel {
+  min-width: 0;
+  padding: 1rem 1.15rem;
+  border: 1px solid var(--rule);
+  border-radius: var(--radius);
+  background: var(--paper);
+}
+
+.panel > header {
+  display: flex;
+  flex-wrap: wrap;
+  align-items: baseline;
+  justify-content: space-between;
+  gap: 0.25rem 1rem;
+  margin-bottom: 0.6rem;
+}
+
 .panel h3 { font-size: 1.15rem }
 
 /* The tables sit straight on a panel's paper. */
@@ -63,7 +87,7 @@ p { margin: 0 }
 .future {
   z-index: 1;
   border-left: 2px solid var(--foreground);
-  background: repeating-linear-gradient(-45deg, transparent 0 5px, color-mix(in oklab, var(--foreground) 9%, transparent) 5px 7px);
+  background: repeating-linear-gradient(-45deg, transparent 0 5px, var(--hatching) 5px 7px);
   animation: draw-curtain 500ms ease-out;
 }
 

@@ -55,8 +55,9 @@ pub fn state_at(question: Question, moment: Stamp) -> Text {
 fn describe(question: Question, version: Version) -> Text {
   timeline = question.timeline
   released = timeline.released(version)
+  period = period_name(timeline.periods[version.period])
   "{show_pick(question, timeline.value(version))} is the {version.stage.label.lower_ascii()} for "
-    + "{period_name(timeline.periods[version.period])}. It came out on {release_time(question, released)}, "
+    + "{period}. It came out on {release_time(question, released)}, "
     + "{relative_to(question.decision, released)}."
 }
 
@@ -103,5 +104,6 @@ pub fn occasion(decision: Stamp) -> Str {
 pub fn clock_note(question: Question) -> Text {
   if question.vendor_offset == 0 { return "Release times are on the exchange's clock." }
   side = if question.vendor_offset < 0 { "behind" } else { "ahead of" }
-  "This vendor's clock is {question.vendor_offset.abs().with_noun("hour", "hours")} {side} the exchange's."
+  hours = question.vendor_offset.abs().with_noun("hour", "hours")
+  "This vendor's clock is {hours} {side} the exchange's."
 }

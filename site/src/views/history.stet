@@ -9,7 +9,7 @@ import ./prompt { Prompt }
 import ./time_machine { TimeMachine }
 import ./verdict { VerdictCard }
 
-data Entry { number: Int, figure: Text, picked: Text, known: Text, finding: Text }
+data Entry { number: Int, figure: Text, picked: Text, known: Text, finding: Text, is_right: Bool }
 Entry is fields.Fields
 
 fn entry_of(attempt: Attempt) -> Entry {
@@ -19,6 +19,7 @@ fn entry_of(attempt: Attempt) -> Entry {
     figure: "{question.publisher}, {period_name(question.period())} {question.metric.label}",
     picked: show_pick(question, attempt.pick),
     known: show_pick(question, question.answer()),
+    is_right: attempt.verdict() == :right,
     finding: match attempt.verdict() {
       :right => "Clean"
       :slip(habit) => habit.title
@@ -54,7 +55,7 @@ pub view History(attempts: List<Attempt>) {
     >
       view cell(entry, field) {
         match field {
-          "finding" => <span class="badge {if entry.picked == entry.known { "success" } else { "danger" }}">
+          "finding" => <span class="badge {if entry.is_right { "success" } else { "danger" }}">
             {entry.finding}
           </span>
           "review" => <button
@@ -80,7 +81,7 @@ view Review(attempt: Attempt, on.close) {
       <VerdictCard attempt={attempt}>
         <button class="primary" on.click={on.close()}>"Close"</button>
       </VerdictCard>
-      <TimeMachine question={attempt.case.question} attempt={attempt}/>
+      <TimeMachine question={attempt.case.question} attempt={copy attempt}/>
     </div>
   </dialog.Dialog>
 }

@@ -1,6 +1,12 @@
 .lab { display: grid; grid-template-columns: minmax(0, 3fr) minmax(0, 2fr); gap: 1.25rem }
 
-.reading { display: grid; padding-left: 0.6rem; border-left: 5px solid var(--line); line-height: 1.3 }
+.reading {
+  display: grid;
+  padding-left: 0.6rem;
+  border-left: 5px solid var(--line);
+  line-height: 1.3;
+}
+
 .reading small { color: var(--muted-foreground); font-size: 0.8rem }
 .lab :global(td) { padding-block: 0.7rem }
 .lab :global(:is(td, th)) { min-width: 0; padding-inline: 0.4rem; white-space: normal }

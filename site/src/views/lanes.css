@@ -1,16 +1,51 @@
 .lanes { --step: 1.2rem; position: relative; padding-block: 1.45rem 0.1rem; font-size: 0.78rem }
 .lanes > :not(.lane), .lane > * { position: absolute }
 
-.month { inset-block: 0; padding-left: 0.25rem; border-left: 1px solid color-mix(in oklab, var(--rule) 55%, transparent); color: var(--muted-foreground); font-size: 0.7rem }
+.month {
+  inset-block: 0;
+  padding-left: 0.25rem;
+  border-left: 1px solid color-mix(in oklab, var(--rule) 55%, transparent);
+  color: var(--muted-foreground);
+  font-size: 0.7rem;
+}
 
-.future { inset-block: 1.15rem 0; right: 0; display: flex; justify-content: end; overflow: hidden; white-space: nowrap }
-.future span { padding: 0.3rem 0.5rem; color: var(--muted-foreground); font: italic 0.85rem/1 var(--font-heading) }
+.future {
+  inset-block: 1.15rem 0;
+  right: 0;
+  display: flex;
+  justify-content: end;
+  overflow: hidden;
+  white-space: nowrap;
+}
+
+.future span {
+  padding: 0.3rem 0.5rem;
+  color: var(--muted-foreground);
+  font: italic 0.85rem/1 var(--font-heading);
+}
+
 .decided { inset-block: 1.15rem 0; border-left: 1px dashed var(--foreground) }
 
-.lane { --ink: var(--muted-foreground); position: relative; height: calc(3 * var(--step) + 0.35rem); margin-top: 0.25rem }
+.lane {
+  --ink: var(--muted-foreground);
+  position: relative;
+  height: calc(3 * var(--step) + 0.35rem);
+  margin-top: 0.25rem;
+}
+
 .lane.asked { --ink: var(--foreground) }
 
-.period { top: 0; height: var(--step); border-radius: 3px; background: var(--rule); font-size: 0.7rem; font-weight: 600; line-height: var(--step); padding-inline: 0.35rem }
+.period {
+  top: 0;
+  height: var(--step);
+  border-radius: 3px;
+  background: var(--rule);
+  font-size: 0.7rem;
+  font-weight: 600;
+  line-height: var(--step);
+  padding-inline: 0.35rem;
+}
+
 .asked .period { background: var(--highlight) }
 .wait { top: 0; height: var(--step); border-bottom: 2px dotted var(--ink) }
 

@@ -1,18 +1,54 @@
 .clock-note { color: var(--muted-foreground); font-size: 0.82rem }
-.clock-note.shifted { padding-inline: 0.4em; background: var(--highlight); color: var(--foreground); font-weight: 600 }
+
+.clock-note.shifted {
+  padding-inline: 0.4em;
+  background: var(--highlight);
+  color: var(--foreground);
+  font-weight: 600;
+}
 
 small { display: block; color: var(--muted-foreground); font-size: 0.8rem }
 .when b { display: block }
 .when { font-variant-numeric: tabular-nums }
 footer { display: grid; margin-top: 0.75rem }
 
-.choice { min-width: 5.5rem; border: 1.5px solid var(--primary-text); background: var(--paper); color: var(--primary-text); font-weight: 700; font-variant-numeric: tabular-nums }
+.choice {
+  min-width: 5.5rem;
+  border: 1.5px solid var(--primary-text);
+  background: var(--paper);
+  color: var(--primary-text);
+  font-weight: 700;
+  font-variant-numeric: tabular-nums;
+}
+
 .choice:enabled:hover { background: var(--primary-text); color: var(--paper) }
-.choice:disabled { border-color: transparent; background: none; color: var(--foreground); box-shadow: none; opacity: 1 }
+
+.choice:disabled {
+  border-color: transparent;
+  background: none;
+  color: var(--foreground);
+  box-shadow: none;
+  opacity: 1;
+}
+
 .choice.answer { border-color: var(--known); background: var(--known); color: var(--paper) }
 .choice.mistake { border-color: var(--leak); background: var(--leak); color: var(--paper) }
 
-kbd { min-width: 0; margin-right: 0.15rem; padding: 0 0.45rem 0 0; border: 0; border-right: 1px solid var(--rule); border-radius: 0; background: none; box-shadow: none; color: inherit; font-size: 0.7rem; font-weight: 400; opacity: 0.75 }
+kbd {
+  min-width: 0;
+  margin-right: 0.15rem;
+  padding: 0 0.45rem 0 0;
+  border: 0;
+  border-right: 1px solid var(--rule);
+  border-radius: 0;
+  background: none;
+  box-shadow: none;
+  color: inherit;
+  font-size: 0.7rem;
+  font-weight: 400;
+  opacity: 0.75;
+}
+
 @media (pointer: coarse) { kbd { display: none } }
 
 .records :global(tr:has(.answer)) { --row-background: var(--success-soft) }

@@ -5,7 +5,14 @@
 .habit > header { display: grid; margin: 0 }
 .habit p { font-size: 0.92rem }
 
-dl { display: flex; gap: 2rem; margin: auto 0 0; padding-top: 0.6rem; border-top: 1px solid var(--rule) }
+dl {
+  display: flex;
+  gap: 2rem;
+  margin: auto 0 0;
+  padding-top: 0.6rem;
+  border-top: 1px solid var(--rule);
+}
+
 dt { color: var(--muted-foreground); font-size: 0.78rem; font-weight: 400 }
 dd { margin: 0; font: 700 1.3rem/1.3 var(--font-heading) }
 

@@ -1,10 +1,34 @@
-ul { display: grid; grid-template-columns: repeat(4, 1fr); gap: 0.5rem; margin: 0; padding: 0; list-style: none }
-li { display: grid; gap: 0.1rem; margin: 0; padding-top: 0.4rem; border-top: 2px solid var(--rule); font-size: 0.88rem }
+ul {
+  display: grid;
+  grid-template-columns: repeat(4, 1fr);
+  gap: 0.5rem;
+  margin: 0;
+  padding: 0;
+  list-style: none;
+}
+
+li {
+  display: grid;
+  gap: 0.1rem;
+  margin: 0;
+  padding-top: 0.4rem;
+  border-top: 2px solid var(--rule);
+  font-size: 0.88rem;
+}
+
 li:has(.blind_spot, .slipped) { border-color: var(--leak) }
 li:has(.cleared) { border-color: var(--known) }
 .tracker > p { margin-top: 0.6rem; color: var(--muted-foreground); font-size: 0.85rem }
 
-.run { display: flex; align-items: center; gap: 0.45rem; color: var(--muted-foreground); font-size: 0.82rem; white-space: nowrap }
+.run {
+  display: flex;
+  align-items: center;
+  gap: 0.45rem;
+  color: var(--muted-foreground);
+  font-size: 0.82rem;
+  white-space: nowrap;
+}
+
 .run.slipped, .run.blind_spot { color: var(--leak); font-weight: 600 }
 .run.cleared { color: var(--known); font-weight: 600 }
 
@@ -12,7 +36,14 @@ li:has(.cleared) { border-color: var(--known) }
 .pips span { width: 0.65rem; height: 0.65rem; border: 1.5px solid; border-radius: 50% }
 .pips .filled { border-color: var(--known); background: var(--known) }
 
-.milestone { display: flex; align-items: center; gap: 0.6rem; padding: 0.6rem 1.15rem; border-radius: var(--radius); background: var(--highlight) }
+.milestone {
+  display: flex;
+  align-items: center;
+  gap: 0.6rem;
+  padding: 0.6rem 1.15rem;
+  border-radius: var(--radius);
+  background: var(--highlight);
+}
 
 @media (max-width: 40rem), (62rem < width < 76rem) {
   ul { grid-template-columns: 1fr 1fr }

@@ -19,7 +19,8 @@ fn next_goal(profile: Profile) -> Text {
   if profile.is_signed_off() { return "Every gap is cleared. One slip will open it again." }
   goal = "Get {run_to_clear} in a row right in each gap to be signed off."
   next = profile.rank().next() else return goal
-  "{goal} {next.title} is {(next.right_needed - profile.right).with_noun("right answer", "right answers")} away."
+  needed = (next.right_needed - profile.right).with_noun("right answer", "right answers")
+  "{goal} {next.title} is {needed} away."
 }
 
 pub view Run(tally: Tally) {
