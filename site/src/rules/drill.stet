@@ -51,6 +51,10 @@ pub fn Drill.answer(edit self, seen: Case, pick: Int?) {
       == old @profile.right + (if pick == (old @case).question.answer() { 1 } else { 0 })
   }
 
+  claim if counts and seen.question.judge(pick) is :slip(habit) {
+    @profile.tally(habit).open_slips == (old @profile).tally(habit).open_slips + 1
+  }
+
   if seen != @case or @is_answered() or not seen.question.offers(pick) { return }
   @profile.record(@case.question.gap, @case.question.judge(pick))
   @attempts.push(Attempt { case: @case, pick })
