@@ -1,5 +1,5 @@
 import test_tabs { css, open_tab }
-import ./pages { open_on, text_of }
+import ./pages { open_on, pick_final_revision, text_of }
 import ./rules/question { Question }
 import ./rules/samples { close_call, still_waiting }
 
@@ -55,6 +55,19 @@ test "a slip is traced to its source, and the next case is put in the same gap" 
   expect text_of(tab, ".verdict h3") == "That's what was known."
   expect text_of(tab, ".verdict small")
     == "This decision was placed between a period's end and its first release, since you've made that slip once."
+}
+
+test "the advice and the next gap follow the slip, and not the gap it was made in" {
+  tab = open_on(close_call())
+  pick_final_revision(tab)
+  expect text_of(tab, ".advice").starts_with("A database shows today's corrected number.")
+  for _ in 0..2 {
+    tab.click("Next case")
+    pick_final_revision(tab)
+  }
+
+  expect text_of(tab, ".verdict small")
+    .ends_with("between a release and its revision, since you've made that slip 2 times.")
 }
 
 test "an answer can't be changed, even by reloading" {

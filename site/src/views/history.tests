@@ -17,6 +17,7 @@ test "cases are listed newest first, with the pick and the answer" {
   answer_rightly(tab)
   tab.click("Your habits")
   expect text_of(tab, ".history .badge") == "Clean | Period's end"
+  expect text_of(tab, ".history .badge.success") == "Clean"
   expect text_of(tab, ".history tbody tr:last-child td")
     == "1 | Orrin & Vale, Q2 2019 earnings per share | $1.50 | Nothing | Period's end | Review"
 }

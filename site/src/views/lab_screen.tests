@@ -22,6 +22,7 @@ test "the table gives each backtest's profit and its days of peeking" {
 test "each line ends at its own backtest's profit" {
   tab = open_lab()
   expect text_of(tab, ".gridline") == "−$5,000 | $0 | +$5,000 | +$10,000 | +$15,000"
+  expect text_of(tab, ".year") == "2015 | 2017 | 2019 | 2021 | 2023"
   for (line, end) in [("after_close", " 100.00,7.6"), ("honest", " 100.00,75.27")] {
     expect (tab.attribute(css(".line.{line}"), "points") else "").contains(end)
   }

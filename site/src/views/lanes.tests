@@ -1,6 +1,6 @@
 import test_tabs { BrowserTab, css }
 import ../pages { open_on, text_of }
-import ../rules/samples { close_call, still_waiting }
+import ../rules/samples { close_call, day, still_waiting }
 
 with test_tabs
 
@@ -35,4 +35,9 @@ test "periods, releases and the decision are drawn on their own days" {
   expect drawn_days(tab, ".asked .step.first") == (203.0, 37.0)
   expect drawn_days(tab, ".asked .step.revised") == (240.0, 63.0)
   expect drawn_days(tab, ".lanes .future") == (190.0, 173.0)
+  expect tab.texts(css(".month"))[3] == "Apr" and drawn_days(tab, ".month:nth-child(4)").0 == 90.0
+
+  // The decision stays marked while the moment is somewhere else.
+  tab.type("Day", "{day("2019-02-01")}")
+  expect drawn_days(tab, ".lanes .future").0 == 31.0 and drawn_days(tab, ".decided").0 == 190.0
 }

@@ -33,6 +33,19 @@ test "the report names the blind spot, and counts slips and answers by gap" {
   expect text_of(tab, ".habit dd") == "0 | 0 of 0 | 2 | 1 of 2 | 0 | 0 of 1 | 0 | 0 of 0"
 }
 
+test "a habit that's been cleared keeps its count of slips" {
+  tab = open_on(close_call())
+  pick_final_revision(tab)
+  for _ in 0..5 {
+    tab.click("Next case")
+    answer_rightly(tab)
+  }
+
+  tab.click("Your habits")
+  expect text_of(tab, "h2") == "No habit stands against you."
+  expect text_of(tab, ".habit:nth-child(2) dd") == "1 | 3 of 3"
+}
+
 test "starting over asks first, and then erases everything" {
   tab = open_on(close_call())
   tab.click("$1.42")

@@ -23,6 +23,7 @@ test "a release becomes known just after its minute" {
   expect text_of(tab, "output") == "Thu 30 May 2019 at 16:00: Q1 2019 stands at $1.42."
   tab.type("Time of day", "{16 * 60 + 5}")
   expect text_of(tab, "output") == "Thu 30 May 2019 at 16:05: Q1 2019 stands at $1.42."
+  expect text_of(tab, ".known") == "$1.42" and text_of(tab, ".picked.unreleased") == "$1.31"
   tab.type("Time of day", "{16 * 60 + 10}")
   expect text_of(tab, "output") == "Thu 30 May 2019 at 16:10: Q1 2019 stands at $1.31."
   expect text_of(tab, ".known") == "$1.31 | $1.31 16:05"
