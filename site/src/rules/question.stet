@@ -1,7 +1,7 @@
 // One case in the drill: a timeline, a requested period and a decision.
 import json { Json }
 import random
-import ./calendar { Stamp }
+import ./calendar { Stamp, market_close }
 import ./habits { Habit, diagnose }
 import ./metrics { Metric }
 import ./rank { Rank }
@@ -30,6 +30,8 @@ pub Verdict is Json
 pub fn Question.period(self) -> Period { @timeline.periods[@asked] }
 
 pub fn Question.known_at(self, moment: Stamp) -> Version? {
+  claim result == @period().known_at(moment).map(stage => Version { period: @asked, stage })
+
   Version { period: @asked, stage: try @period().known_at(moment) }
 }
 
@@ -44,6 +46,13 @@ pub fn Question.answer(self) -> Int? {
 
 // A pick is a value, or none for "nothing had been published".
 pub fn Question.offers(self, pick: Int?) -> Bool {
+  claim if pick is none or pick == @answer() { result }
+  claim every period in 0..@timeline.periods.size {
+    every stage: Stage {
+      if pick == @timeline.value(Version { period, stage }) { result }
+    }
+  }
+
   @timeline.source_of(pick else return true) is not none
 }
 
@@ -60,6 +69,31 @@ pub fn Question.judge(self, pick: Int?) -> Verdict {
     }
   }
 
+  // A value is called another period's exactly when the requested period has no such version.
+  claim (result == :wrong_period)
+    == (pick is not none and every stage: Stage { pick != @value_of(stage) })
+
+  // Nobody is accused of a peek unless they used the future, and no peek is excused.
+  claim (result is :slip(habit) and habit != :overcaution) == any stage: Stage {
+    pick == @value_of(stage) and not @period().released(stage).is_before(@decision)
+  }
+
+  // A peek is named by its release's day, and then by its version.
+  claim every stage: Stage {
+    released = @period().released(stage)
+    if pick == @value_of(stage) and not released.is_before(@decision) {
+      (result == :slip(:after_close)) == (released.day == @decision.day)
+        and (result == :slip(:period_end)) == (released.day > @decision.day and stage == :first)
+    }
+  }
+
+  // Nobody is told that they used a release from after the close when it came out earlier.
+  claim every stage: Stage {
+    if result == :slip(:after_close) and pick == @value_of(stage) {
+      @period().released(stage).minute >= market_close
+    }
+  }
+
   var stage: Stage? = none
   if pick is some(value) {
     source = @timeline.source_of(value) else return :wrong_period
@@ -68,6 +102,21 @@ pub fn Question.judge(self, pick: Int?) -> Verdict {
   }
 
   :slip(diagnose(@period(), @decision, stage) else return :right)
+}
+
+// The requested period's value at this stage.
+pub spec fn Question.value_of(self, stage: Stage) -> Int {
+  @timeline.value(Version { period: @asked, stage })
+}
+
+// An analyst with the habit that a question was made for picks wrongly, and that habit is named.
+pub proof fn each_question_catches_its_habit(question: Question, pick: Int?) {
+  require match question.gap.reads(question.period(), question.decision) {
+    some(stage) => pick == question.value_of(stage)
+    none => pick is none
+  }
+
+  claim question.judge(pick) == :slip(question.gap)
 }
 
 // The vendor's file gets less tidy as the rank goes up.
@@ -88,5 +137,7 @@ pub fn Question.records(self) -> List<Version> {
 }
 
 pub fn Question.on_vendor_clock(self, stamp: Stamp) -> Stamp {
+  claim result.in_minutes() == stamp.in_minutes() + 60 * @vendor_offset
+
   stamp.plus_minutes(@vendor_offset * 60)
 }

@@ -1,12 +1,13 @@
 import ./samples { at, close_call, still_waiting }
 
-test "each value on the timeline gets its own verdict" {
-  expect close_call().answer() == 142
-  expect close_call().judge(142) == :right
-  expect close_call().judge(131) == :slip(:after_close)
-  expect close_call().judge(118) == :slip(:final_revision)
-  expect close_call().judge(150) == :wrong_period
-  expect close_call().judge(none) == :slip(:overcaution)
+test "each value on the timeline gets its own verdict, whatever the vendor's clock" {
+  question = Question { ..close_call(), vendor_offset: each(0, -5, 5) }
+  expect question.answer() == 142
+  expect question.judge(142) == :right
+  expect question.judge(131) == :slip(:after_close)
+  expect question.judge(118) == :slip(:final_revision)
+  expect question.judge(150) == :wrong_period
+  expect question.judge(none) == :slip(:overcaution)
 }
 
 test "another period's release isn't an answer, even when it's the only one out" {
@@ -28,4 +29,11 @@ test "the vendor's clock changes a stamp, and not the answer" {
   question = Question { ..close_call(), vendor_offset: -3 }
   expect question.on_vendor_clock(question.period().revised) == at("2019-05-30", 13, 5)
   expect question.answer() == 142
+}
+
+test "a stamp that the vendor's clock carries past midnight changes its date" {
+  ahead = Question { ..close_call(), vendor_offset: 5 }
+  behind = Question { ..close_call(), vendor_offset: -5 }
+  expect ahead.on_vendor_clock(at("2019-05-31", 19, 0)) == at("2019-06-01", 0, 0)
+  expect behind.on_vendor_clock(at("2019-06-01", 4, 59)) == at("2019-05-31", 23, 59)
 }
