@@ -1,5 +1,6 @@
 import test_tabs { css, open_tab }
 import ./pages { open_on, pick_final_revision, text_of }
+import ./rules/invent { invent_question }
 import ./rules/question { Question }
 import ./rules/samples { close_call, still_waiting }
 
@@ -107,6 +108,17 @@ test "a digit picks the row that shows it, and N moves on" {
   tab.press("n")
   tab.press("0")
   expect text_of(tab, ".prompt hgroup p").starts_with("Case 2 ") and tab.is_focused("Next case")
+}
+
+test "in a senior's shuffled records, each digit picks the value that it's shown beside" {
+  digit = each(0..=9)
+  tab = open_on(invent_question(:after_close, :senior, 1))
+  (shown_digit, value) = tab.texts(css(".choice"))[(digit + 9) % 10].cut(' ')
+  expect shown_digit == "{digit}"
+
+  tab.press("{digit}")
+  marked = if tab.is_visible("Clean") { ".choice.answer" } else { ".choice.mistake" }
+  expect text_of(tab, marked) == value
 }
 
 test "keys do nothing while the drill is out of sight" {

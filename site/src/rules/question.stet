@@ -122,6 +122,12 @@ pub proof fn each_question_catches_its_habit(question: Question, pick: Int?) {
 // The vendor's file gets less tidy as the rank goes up.
 pub fn Question.records(self) -> List<Version> {
   claim is_permutation(result, @timeline.versions())
+  claim if @rank == :trainee { result == @timeline.versions() }
+  claim every row in 1..result.size {
+    if @rank == :analyst {
+      not @timeline.released(result[row]).is_before(@timeline.released(result[row - 1]))
+    }
+  }
 
   var versions = @timeline.versions()
   match @rank {

@@ -1,3 +1,4 @@
+import ./invent { invent_question }
 import ./samples { at, close_call, still_waiting }
 
 test "each value on the timeline gets its own verdict, whatever the vendor's clock" {
@@ -23,6 +24,11 @@ test "an analyst's records are in the order of their release" {
   question = Question { ..close_call(), rank: :analyst }
   values = question.records().map(version => question.timeline.value(version))
   expect values == [142, 131, 150, 118, 156, 161]
+}
+
+test "a senior's records are shuffled, so that any version may come in any row" {
+  orders = List.filled_by(200, seed => invent_question(:after_close, :senior, seed).records())
+  for row in 0..9 { expect Set.of(orders.map(order => order[row])).size == 9 }
 }
 
 test "the vendor's clock changes a stamp, and not the answer" {

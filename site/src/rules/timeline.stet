@@ -100,6 +100,11 @@ pub fn Timeline.new(periods: [Period], wanted: [Int]) -> Timeline {
 }
 
 pub fn Timeline.versions(self) -> List<Version> {
+  claim result.size == 3 * @periods.size
+  claim every period in 0..@periods.size {
+    every stage: Stage { result[3 * period + Int(stage)] == Version { period, stage } }
+  }
+
   List.filled_by(@values.size, index => version_at(index))
 }
 
