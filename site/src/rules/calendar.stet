@@ -9,6 +9,7 @@ pub type Minute = Int where 0 <= it < minutes_per_day
 pub const minutes_per_day = 24 * 60
 pub const market_open = 9 * 60 + 30
 pub const market_close = 16 * 60
+pub const last_orders = market_close - 5
 
 const weekday_names: [Str; 7] = ["Mon", "Tue", "Wed", "Thu", "Fri", "Sat", "Sun"]
 

@@ -25,6 +25,8 @@ pub type Drill {
 pub Drill is Json
 
 pub fn Drill.new(seed: Size) -> Drill {
+  claim result.case.question.is_in_gap()
+
   Drill { profile: Profile(), case: deal(Profile(), seed), attempts: [] }
 }
 
@@ -64,6 +66,7 @@ pub fn Drill.answer(edit self, seen: Case, pick: Int?) {
 pub fn Drill.advance(edit self, seed: Size) {
   claim if not old @is_answered() { identical(self, old self) }
   claim not @is_answered() and identical(@profile, old @profile)
+  claim if old @is_answered() { @case.question.is_in_gap() }
 
   // The new decision is inside the most overlooked gap, unless that gap has just been passed.
   claim if old @is_answered()

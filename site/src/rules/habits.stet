@@ -1,7 +1,7 @@
 // The habits that the drill looks for. Each is a wrong way to read a timeline, and each has a gap:
 // a stretch of time in which it gives the wrong answer.
 import json { Json }
-import ./calendar { Stamp, market_close }
+import ./calendar { Stamp, last_orders, market_close }
 import ./timeline { Period, Stage }
 
 pub table Habit  | title: Str         | gap_name: Str {
@@ -30,6 +30,26 @@ pub fn Habit.reads(self, period: Period, moment: Stamp) -> Stage? {
 }
 
 pub fn Habit.has_in_gap(self, period: Period, decision: Stamp) -> Bool {
+  // Other claims rest on this function, so these hold it to README.md's table, in plain numbers.
+  spec known = period.known_at(decision)
+  claim if result and self == :period_end { period.last_day < decision.day and known is none }
+  claim if result and self == :final_revision { known == :first or known == :revised }
+  claim if result and self == :after_close {
+    15 * 60 + 55 <= decision.minute <= 16 * 60 and any stage: Stage {
+      period.released(stage).day == decision.day and period.released(stage).minute >= 16 * 60
+    }
+  }
+
+  claim if result and self == :overcaution {
+    known is some(stage) and decision.day <= period.released(stage).day + 7
+  }
+
+  @is_caught_at(period, decision) and (self != :after_close or decision.minute >= last_orders)
+}
+
+// This is the gap, along with the earlier hours of a day that has an evening release. Saved cases
+// are checked against it as they're read, so it can't be narrowed.
+pub fn Habit.is_caught_at(self, period: Period, decision: Stamp) -> Bool {
   match self {
     :period_end => period.last_day < decision.day < period.first.day
     :final_revision =>

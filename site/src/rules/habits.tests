@@ -42,3 +42,14 @@ test "the gaps are where their names say" {
   expect gaps_at(at("2019-05-30", 18, 0)) == [:overcaution]
   expect gaps_at(at("2019-12-02", 16, 0)).is_empty()
 }
+
+test "the gap after the close opens five minutes before it" {
+  times = [(9, 30), (15, 54), (15, 55), (16, 0), (16, 1)]
+  gaps = times.map(((hour, minute)) => gaps_at(at("2019-05-30", hour, minute)))
+  expect gaps.map(found => found.has(:after_close)) == [false, false, true, true, false]
+}
+
+test "a release is fresh for a week" {
+  expect gaps_at(at("2019-08-13", 18, 0)) == [:overcaution]
+  expect gaps_at(at("2019-08-14", 9, 30)).is_empty()
+}

@@ -13,7 +13,7 @@ const last_year = 2024
 const release_times = [7 * 60, 8 * 60 + 30, 10 * 60, 14 * 60, 16 * 60 + 5, 16 * 60 + 30, 17 * 60]
 
 pub fn invent_question(gap: Habit, rank: Rank, seed: Int) -> Question {
-  claim result.gap == gap and result.rank == rank
+  claim result.gap == gap and result.rank == rank and result.is_in_gap()
 
   var rng = random.new(seed)
   metric = one_of(Metric.all, edit rng)

@@ -1,16 +1,19 @@
 // Puts a decision inside a habit's gap.
 import random { Rng }
-import ./calendar { Day, Minute, Stamp, market_close, market_open, trading_day_from }
+import ./calendar { Day, Minute, Stamp, last_orders, market_close, market_open, trading_day_from }
 import ./habits { Habit }
 import ./rank { Rank }
 import ./timeline { Period, Stage }
 
-pub const last_orders = market_close - 5
 pub const evening_run = 18 * 60
 
 // The two gaps that lie within a day may move a release to another time on its own day.
 pub fn place_decision(edit period: Period, gap: Habit, rank: Rank, edit rng: Rng) -> Stamp {
   claim gap.has_in_gap(period, result)
+  claim period.first_day == old period.first_day and period.last_day == old period.last_day
+  claim every stage: Stage {
+    period.released(stage).day == (old period).released(stage).day
+  }
 
   match gap {
     :period_end => somewhere_between(period.last_day, period.first.day, edit rng)

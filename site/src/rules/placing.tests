@@ -1,4 +1,4 @@
-import ./calendar { is_trading_day }
+import ./calendar { clock_time, is_trading_day }
 import ./habits { diagnose }
 import ./samples { first_quarter }
 
@@ -38,4 +38,16 @@ test "the answers vary, so that always avoiding the final revision doesn't pass"
   expect answers_in(:final_revision, :analyst) == Set.of([some(:first), some(:revised)])
   expect answers_in(:after_close, :analyst) == Set.of([none, some(:first), some(:revised)])
   expect answers_in(:overcaution, :analyst) == Set.of([some(:first), some(:revised), some(:final)])
+}
+
+fn times_in(gap: Habit, rank: Rank) -> Set<Text> {
+  Set.of(List.filled_by(60, seed => clock_time(placed(gap, rank, seed).1.minute)))
+}
+
+test "the times around the close are used in every gap, so they give nothing away" {
+  rank = each(Rank.all)
+  expect times_in(:after_close, rank) == Set.of(["15:55", "16:00"])
+  for gap in [Habit.period_end, :final_revision, :overcaution] {
+    expect times_in(gap, rank) == Set.of(["09:30", "15:55", "16:00", "18:00"])
+  }
 }

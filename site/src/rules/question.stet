@@ -10,7 +10,7 @@ import ./timeline { Period, Stage, Timeline, Version }
 // How many hours the vendor's clock is ahead of the exchange's.
 pub type ClockOffset = Int where -5 <= it <= 5
 
-// The decision is always inside the gap that the question is counted toward.
+// The decision always catches the habit whose gap the question is counted toward.
 pub data Question {
   publisher: Text,
   metric: Metric,
@@ -20,7 +20,7 @@ pub data Question {
   gap: Habit,
   rank: Rank,
   vendor_offset: ClockOffset = 0,
-} where asked < timeline.periods.size and gap.has_in_gap(timeline.periods[asked], decision)
+} where asked < timeline.periods.size and gap.is_caught_at(timeline.periods[asked], decision)
 
 pub Question is Json
 
@@ -28,6 +28,8 @@ pub type Verdict = right | slip(Habit) | wrong_period
 pub Verdict is Json
 
 pub fn Question.period(self) -> Period { @timeline.periods[@asked] }
+
+pub spec fn Question.is_in_gap(self) -> Bool { @gap.has_in_gap(@period(), @decision) }
 
 pub fn Question.known_at(self, moment: Stamp) -> Version? {
   claim result == @period().known_at(moment).map(stage => Version { period: @asked, stage })
