@@ -2,7 +2,7 @@ import test_tabs { css, open_tab }
 import ./pages { open_on, pick_final_revision, text_of }
 import ./rules/invent { invent_question }
 import ./rules/question { Question }
-import ./rules/samples { close_call, still_waiting }
+import ./rules/samples { close_call, revised_at_the_close, still_waiting }
 
 with test_tabs
 
@@ -41,6 +41,14 @@ test "each pick gets its own verdict" {
   expect text_of(tab, ".verdict header > *") == verdict
   expect text_of(tab, ".choice.answer") == "$1.42"
   expect text_of(tab, ".choice.mistake") == if pick == "$1.42" { "" } else { pick }
+}
+
+test "a release in the decision's own minute is too late, and the verdict says why" {
+  tab = open_on(Question { ..close_call(), timeline: revised_at_the_close() })
+  tab.click("$1.31")
+  expect text_of(tab, ".choice.answer") == "$1.42" and tab.is_visible("Look-ahead")
+  expect tab.texts(css(".verdict p"))[0]
+    .ends_with("at 16:00, in the very minute of your decision, which isn't before it.")
 }
 
 test "a slip is traced to its source, and the next case is put in the same gap" {

@@ -14,6 +14,8 @@ const release_times = [7 * 60, 8 * 60 + 30, 10 * 60, 14 * 60, 16 * 60 + 5, 16 * 
 
 pub fn invent_question(gap: Habit, rank: Rank, seed: Int) -> Question {
   claim result.gap == gap and result.rank == rank and result.is_in_gap()
+  claim result.timeline.periods.size == if rank == :trainee { 2 } else { 3 }
+  claim rank == :senior or result.vendor_offset == 0
 
   var rng = random.new(seed)
   metric = one_of(Metric.all, edit rng)

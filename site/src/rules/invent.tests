@@ -1,4 +1,6 @@
 import ./calendar { is_trading_day }
+import ./feedback { show_pick }
+import ./timeline { Stage, Version }
 
 // The rule again, worked out from the vendor's records as an analyst would.
 fn slow_answer(question: Question) -> Int? {
@@ -15,7 +17,7 @@ fn slow_answer(question: Question) -> Int? {
   best?.1
 }
 
-test "a question's one right pick is the one that its records give" (
+test "a question's picks all look different, and the one right pick is the one that its records give" (
   gap: Habit,
   rank: Rank,
   seed: Int,
@@ -23,6 +25,7 @@ test "a question's one right pick is the one that its records give" (
   question = invent_question(gap, rank, seed)
   picks = question.records().map(record => some(question.timeline.value(record))) + [none]
   expect picks.size == 3 * rank.periods + 1
+  expect Set.of(picks.map(pick => show_pick(question, pick))).size == picks.size
   expect picks.filter(pick => question.judge(pick) == :right) == [slow_answer(question)]
 }
 
@@ -40,4 +43,59 @@ test "only a senior's vendor keeps another clock" {
     questions = List.filled_by(20, seed => invent_question(:period_end, rank, seed))
     expect questions.any(question => question.vendor_offset != 0) == (rank == :senior)
   }
+}
+
+// A proof says that no case is unfair, but not that the instructive ones are ever dealt. So the
+// tests below look for them in a fixed sample.
+fn sample(gap: Habit, rank: Rank) -> List<Question> {
+  List.filled_by(200, seed => invent_question(gap, rank, seed))
+}
+
+fn tied_stage(question: Question) -> Stage? {
+  Stage.all.first_where(stage => question.period().released(stage) == question.decision)
+}
+
+test "only a senior meets a release in the decision's own minute, and it's a peek" {
+  (gap, rank) = (each(Habit.all), each(Rank.all))
+  questions = sample(gap, rank)
+  ties = questions.filter_map(tied_stage)
+  if gap == :after_close and rank == :senior {
+    // About one case in nine is a tie.
+    expect 10 <= ties.size <= 40 and Set.of(ties) == Set.of(Stage.all)
+  } else {
+    expect ties.is_empty()
+  }
+
+  for question in questions {
+    stage = tied_stage(question) else continue
+    pick = question.timeline.value(Version { period: question.asked, stage })
+    expect question.judge(pick) == :slip(:after_close)
+  }
+}
+
+test "at every rank, each version is sometimes right on the day that it comes out" {
+  var fresh = Set<Stage>(), older = Set<Stage>()
+  for question in sample(:overcaution, each(Rank.all)) {
+    known = question.period().known_at(question.decision) else panic("nothing is out")
+    is_same_day = question.period().released(known).day == question.decision.day
+    if is_same_day { fresh.add(known) } else { older.add(known) }
+  }
+
+  expect fresh == Set.of(Stage.all) and older == Set.of(Stage.all)
+}
+
+test "a senior who ignores the vendor's clock is led both to peek and to be too cautious" {
+  gap = each(Habit.after_close, Habit.overcaution)
+  misled = sample(gap, :senior).count(question => {
+    (period, decision) = (question.period(), question.decision)
+    period.latest(released => question.on_vendor_clock(released).is_before(decision))
+      != period.known_at(decision)
+  })
+
+  expect misled >= 10
+}
+
+test "any period may be the one that's asked about" {
+  rank = each(Rank.all)
+  expect Set.of(sample(each(Habit.all), rank).map(question => question.asked)).size == rank.periods
 }

@@ -16,6 +16,8 @@ pub table Rank.challenge(self) -> Str {
 }
 
 pub fn rank_for(right_answers: Int) -> Rank {
+  claim (result == :trainee) == (right_answers < 4) and (result == :senior) == (right_answers >= 8)
+
   Rank.all.last_where(rank => rank.right_needed <= right_answers) else :trainee
 }
 

@@ -36,6 +36,11 @@ pub fn two_quarters() -> Timeline {
   Timeline([first_quarter(), second_quarter()], [142, 131, 118, 150, 156, 161])
 }
 
+pub fn revised_at_the_close() -> Timeline {
+  tied = Period { ..first_quarter(), revised: at("2019-05-30", 16, 0) }
+  Timeline([tied, second_quarter()], [142, 131, 118, 150, 156, 161])
+}
+
 // Q1's revision from $1.42 to $1.31 comes out five minutes after this decision.
 pub fn close_call() -> Question {
   Question {
