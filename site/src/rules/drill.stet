@@ -1,8 +1,10 @@
 // The whole of an analyst's progress, which is what the page saves.
 import json { Json }
+import ./habits { Habit }
 import ./invent { invent_question }
 import ./profile { Profile, Reason }
 import ./question { Question, Verdict }
+import ./rank { rank_for }
 
 pub const attempts_kept = 100
 
@@ -25,7 +27,8 @@ pub type Drill {
 pub Drill is Json
 
 pub fn Drill.new(seed: Size) -> Drill {
-  claim result.case.question.is_in_gap()
+  claim result.profile == Profile() and result.attempts.is_empty() and not result.is_answered()
+  claim result.case.question.is_in_gap() and result.case.question.rank == :trainee
 
   Drill { profile: Profile(), case: deal(Profile(), seed), attempts: [] }
 }
@@ -47,7 +50,10 @@ pub fn Drill.attempt(self) -> Attempt? {
 pub fn Drill.answer(edit self, seen: Case, pick: Int?) {
   spec counts = seen == old @case and not old @is_answered() and seen.question.offers(pick)
   claim if not counts { identical(self, old self) }
-  claim if counts { @attempt() == Attempt { case: old @case, pick } }
+  claim if counts {
+    @attempt() == Attempt { case: old @case, pick } and @case == old @case
+  }
+
   claim if counts {
     @profile.right
       == old @profile.right + (if pick == (old @case).question.answer() { 1 } else { 0 })
@@ -55,6 +61,27 @@ pub fn Drill.answer(edit self, seen: Case, pick: Int?) {
 
   claim if counts and seen.question.judge(pick) is :slip(habit) {
     @profile.tally(habit).open_slips == (old @profile).tally(habit).open_slips + 1
+  }
+
+  // The answer counts toward its own case's gap, and no other.
+  claim if counts {
+    @profile.follows(old @profile, seen.question.gap, seen.question.judge(pick))
+  }
+
+  // Nobody loses a slip but by a third right answer in a row, given in that habit's own gap.
+  claim every habit: Habit {
+    if @profile.tally(habit).open_slips < (old @profile).tally(habit).open_slips {
+      habit == seen.question.gap
+        and pick == seen.question.answer()
+        and @profile.tally(habit).run >= 3
+    }
+  }
+
+  // The last 100 answers are kept, in order.
+  claim if counts {
+    @attempts
+      == (old @attempts)[if (old @attempts).size < 100 { 0 } else { 1 }..]
+        + [Attempt { case: seen, pick }]
   }
 
   if seen != @case or @is_answered() or not seen.question.offers(pick) { return }
@@ -66,13 +93,21 @@ pub fn Drill.answer(edit self, seen: Case, pick: Int?) {
 pub fn Drill.advance(edit self, seed: Size) {
   claim if not old @is_answered() { identical(self, old self) }
   claim not @is_answered() and identical(@profile, old @profile)
-  claim if old @is_answered() { @case.question.is_in_gap() }
+  claim @attempts == old @attempts
+  claim if old @is_answered() {
+    @case.question.is_in_gap() and @case.question.rank == rank_for(@profile.right)
+  }
 
   // The new decision is inside the most overlooked gap, unless that gap has just been passed.
   claim if old @is_answered()
       and @profile.worst_habit() is some(worst)
       and @profile.just_passed != worst {
     worst.has_in_gap(@case.question.period(), @case.question.decision)
+  }
+
+  // It's also counted toward that gap. Straight after a pass there, it's counted toward another.
+  claim if old @is_answered() and @profile.worst_habit() is some(worst) {
+    (@case.question.gap == worst) == (@profile.just_passed != worst)
   }
 
   if @is_answered() { @case = deal(@profile, seed) }

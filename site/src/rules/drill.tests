@@ -35,6 +35,19 @@ test "an analyst with one habit is recognized, pressed on it, and let go once it
   expect drill.case.reason == :survey
 }
 
+test "a mixed-in case counts toward its own gap, and not the weak one" (habit: Habit, seed: u32) {
+  var drill = Drill(seed)
+  play(edit drill, habit, 6, seed)
+  play(edit drill, none, 1, seed)
+  mixed_in = drill.case.question.gap
+  before = drill.profile
+  expect mixed_in != habit and drill.case.reason == :mixed_in
+
+  play(edit drill, none, 1, seed)
+  expect drill.profile.tally(habit) == before.tally(habit)
+  expect drill.profile.tally(mixed_in).run == before.tally(mixed_in).run + 1
+}
+
 test "a case takes one answer, and can't be skipped" {
   var drill = Drill(1)
   first = drill.case

@@ -22,6 +22,9 @@ pub Tally is Json
 pub type Standing = untested | on_track | slipped | blind_spot | cleared
 
 pub fn Tally.standing(self) -> Standing {
+  claim (result == :blind_spot) == (@open_slips >= 2) and (result == :slipped) == (@open_slips == 1)
+  claim (result == :cleared) == (@open_slips == 0 and @run >= 3)
+
   if @open_slips > 1 { return :blind_spot }
   if @open_slips == 1 { return :slipped }
   if @run >= run_to_clear { return :cleared }
@@ -45,38 +48,41 @@ pub fn Profile.tally(self, habit: Habit) -> Tally { @tallies[Int(habit)] }
 pub fn Profile.rank(self) -> Rank { rank_for(@right) }
 
 pub fn Profile.is_signed_off(self) -> Bool {
+  claim result == every habit: Habit { @tally(habit).open_slips == 0 and @tally(habit).run >= 3 }
+
   Habit.all.all(habit => @tally(habit).standing() == :cleared)
 }
 
+// What one answer, given in this gap, does to a profile.
+pub spec fn Profile.follows(self, before: Profile, gap: Habit, verdict: Verdict) -> Bool {
+  @answered == before.answered + 1
+    and @right == before.right + one_if(verdict == :right)
+    and @just_passed == (if verdict == :right { some(gap) } else { none })
+    and every habit: Habit {
+      was = before.tally(habit)
+      is_slip = verdict == :slip(habit)
+      is_pass = habit == gap and verdict == :right
+      is_miss = habit == gap and verdict != :right
+      now = @tally(habit)
+
+      // A run ends at a wrong answer in the gap or a slip anywhere. Only a full run removes slips.
+      run = if is_slip or is_miss { 0 } else { was.run + one_if(is_pass) }
+      open_slips = if is_pass and run >= 3 { 0 } else { was.open_slips + one_if(is_slip) }
+      now.run == run
+        and now.open_slips == open_slips
+        and now.seen == was.seen + one_if(habit == gap)
+        and now.passed == was.passed + one_if(is_pass)
+        and now.slips == was.slips + one_if(is_slip)
+        and now.last_slip == (if is_slip { @answered } else { was.last_slip })
+    }
+}
+
+spec fn one_if(condition: Bool) -> Int {
+  if condition { 1 } else { 0 }
+}
+
 pub fn Profile.record(edit self, gap: Habit, verdict: Verdict) {
-  claim @answered == old @answered + 1
-  claim @right == old @right + (if verdict == :right { 1 } else { 0 })
-  claim @just_passed == (if verdict == :right { some(gap) } else { none })
-
-  // A habit gains a slip only by being shown, and loses its slips only by a full run in its gap.
-  claim every habit: Habit {
-    before = old @tally(habit)
-    is_cleared = habit == gap and verdict == :right and before.run + 1 >= run_to_clear
-    @tally(habit).open_slips
-      == if verdict == :slip(habit) {
-        before.open_slips + 1
-      } else if is_cleared {
-        0
-      } else {
-        before.open_slips
-      }
-  }
-
-  // A run grows by a right answer in the gap, and ends at a wrong one there or a slip anywhere.
-  claim every habit: Habit {
-    is_broken = verdict == :slip(habit) or (habit == gap and verdict != :right)
-    @tally(habit).run
-      == if is_broken {
-        0
-      } else {
-        old @tally(habit).run + (if habit == gap { 1 } else { 0 })
-      }
-  }
+  claim @follows(old self, gap, verdict)
 
   @answered += 1
   @just_passed = none
@@ -112,6 +118,12 @@ pub fn Profile.worst_habit(self) -> Habit? {
     if result is some(worst) { @tally(habit).open_slips <= @tally(worst).open_slips }
   }
 
+  claim every habit: Habit {
+    if result is some(worst) and @tally(habit).open_slips == @tally(worst).open_slips {
+      @tally(habit).last_slip <= @tally(worst).last_slip
+    }
+  }
+
   @worst_of(Habit.all)
 }
 
@@ -129,6 +141,16 @@ pub Reason is Json
 // clear a habit by giving the same answer three times without reading.
 pub fn Profile.next_gap(self, roll: Size) -> (Habit, Reason) {
   claim if @worst_habit() is some(worst) { (result.0 == worst) == (@just_passed != worst) }
+
+  // The reason that's given is true.
+  claim match result.1 {
+    :aimed(slips) => slips > 0 and slips == @tally(result.0).open_slips
+    :mixed_in => @worst_habit() is not none and @tally(result.0).open_slips == 0
+    :survey => @worst_habit() is none
+  }
+
+  // An analyst with no slips is never kept from signing off by being sent to a cleared gap.
+  claim if @worst_habit() is none and not @is_signed_off() { @tally(result.0).run < 3 }
 
   worst = @worst_habit() else return (@least_practiced(Habit.all, roll), :survey)
   if @just_passed != worst { return @aim_at(worst) }
