@@ -2,11 +2,16 @@ import icons { Icon }
 import site
 import widgets/dialog
 import widgets/tabs
+import ./session
 import ./views/drill_screen { DrillScreen }
 import ./views/lab_screen { LabScreen }
 import ./views/report_screen { ReportScreen }
 
 const config = site.Config { base: "./" }
+
+// Progress is only erased after a yes, and there's no other way to save than these three.
+claim before session.start_over() { dialog.confirm returned true }
+claim never uses Storage.set except [session.answer, session.advance, session.start_over]
 
 table Screen | label: Str {
   drill      | "Drill"

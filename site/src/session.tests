@@ -1,0 +1,62 @@
+// Saving, mostly by two tabs that act on one case, each before it has heard from the other.
+import json
+import test_tabs { BrowserTab, css, open_tab }
+import ./pages { open_on, saved_drill, text_of }
+import ./rules/samples { close_call }
+
+with test_tabs
+
+fn save_unheard(tab: BrowserTab, drill: Drill) {
+  tab.store(:local, "drill", json.encode(drill), is_heard: false)
+}
+
+test "a late pick neither replaces another tab's answer nor answers its next case" {
+  (has_moved_on, is_by_key) = (each(false, true), each(false, true))
+  tab = open_on(close_call())
+  var other = saved_drill(tab)
+  other.answer(copy other.case, 131)
+  if has_moved_on { other.advance(1) }
+  save_unheard(tab, other)
+
+  // Every case offers this pick, so only the case's identity can stop it.
+  expect text_of(tab, ".prompt hgroup p").starts_with("Case 1 ")
+  if is_by_key { tab.press("0") } else { tab.click("Nothing had been published yet") }
+  expect saved_drill(tab) == other
+  expect text_of(tab, ".choice.mistake") == if has_moved_on { "" } else { "$1.31" }
+}
+
+test "a late pick doesn't answer the first case of a drill that another tab has started over" {
+  tab = open_on(close_call())
+  save_unheard(tab, Drill(7))
+  tab.click("Nothing had been published yet")
+  expect saved_drill(tab) == Drill(7)
+}
+
+test "two tabs that both move on don't skip a case" {
+  tab = open_on(close_call())
+  tab.click("$1.42")
+  var other = saved_drill(tab)
+  other.advance(1)
+  save_unheard(tab, other)
+
+  tab.click("Next case")
+  expect saved_drill(tab) == other
+  expect text_of(tab, ".prompt hgroup p").starts_with("Case 2 ")
+}
+
+test "reloading doesn't deal another first case" {
+  tab = open_tab("/")
+  records = text_of(tab, ".records td")
+  tab.reload()
+  expect records != "" and text_of(tab, ".records td") == records
+}
+
+test "when the browser won't save, the analyst is told, and the drill goes on" {
+  tab = open_on(close_call())
+  tab.set_storage_full(true)
+  tab.click("$1.31")
+  expect tab.is_visible("Your changes couldn't be saved on this device.")
+  tab.click("Next case")
+  expect text_of(tab, ".prompt hgroup p").starts_with("Case 2 ")
+  expect tab.texts(css(".run"))[2] == "One slip"
+}
