@@ -7,11 +7,15 @@ import ./rules/timeline { Version }
 
 // Opens a new drill whose first case is this question.
 pub fn open_on(question: Question) -> BrowserTab {
-  case = json.encode(Case { number: 1, question, reason: :survey })
   tab = open_blank_tab()
   tab.visit("/")
-  tab.store(:local, "drill", `{"profile":{},"attempts":[],"case":` + case + "}")
+  start_on(tab, question)
   tab
+}
+
+pub fn start_on(tab: BrowserTab, question: Question) {
+  case = json.encode(Case { number: 1, question, reason: :survey })
+  tab.store(:local, "drill", `{"profile":{},"attempts":[],"case":` + case + "}")
 }
 
 pub fn text_of(tab: BrowserTab, selector: Str) -> Text { tab.texts(css(selector)).join(" | ") }

@@ -1,0 +1,145 @@
+// An analyst who has only the screen to go by works out each case, and the page has to agree.
+// Nothing here calls the rules, except to invent the cases.
+import test_tabs { BrowserTab, css, open_tab }
+import time
+import ./pages { start_on, text_of }
+import ./rules/habits { Habit }
+import ./rules/invent { invent_question }
+import ./rules/rank { Rank }
+
+with test_tabs
+
+const minutes_per_day = 24 * 60
+
+// Times are in minutes since 1970, on the exchange's clock.
+data Row { digit: Text, period: Text, stage: Text, released: Int, value: Text }
+data Sheet { asked: Text, decision: Int, rows: List<Row> }
+
+fn number(digits: Str) -> Int { digits.to_int() else panic("not a number") }
+
+// Reads the end of a text such as "Thu 30 May 2019, 16:00".
+fn read_time(text: Str) -> Int {
+  [.., day, month_name, year, clock] =
+    text.replace(",", "").split(' ').list() else panic("not a time")
+  month = time.month_names.find_where(name => name.starts_with(month_name)) else panic("no month")
+  date = time.Date.of(number(year), month + 1, number(day)) else panic("not a date")
+  date.day_number() * minutes_per_day + number(clock[..2]) * 60 + number(clock[3..])
+}
+
+fn hours_ahead(note: Str) -> Int {
+  match note.split(' ').list() {
+    ["This", "vendor's", "clock", "is", hours, _, "ahead", ..] => number(hours)
+    ["This", "vendor's", "clock", "is", hours, _, "behind", ..] => -number(hours)
+    else => 0
+  }
+}
+
+fn read_sheet(tab: BrowserTab) -> Sheet {
+  shift = 60 * hours_ahead(text_of(tab, ".clock-note"))
+  var rows = List<Row>()
+  for cells in tab.texts(css(".records td")).chunks(4) {
+    (digit, some(value)) = cells[3].cut(' ') else panic("no digit")
+    period = cells[0].cut_text(" ends").0
+    rows.push(Row { digit, period, stage: cells[1], released: read_time(cells[2]) - shift, value })
+  }
+
+  Sheet {
+    asked: text_of(tab, "h2 mark"),
+    decision: read_time(text_of(tab, ".decision strong")),
+    rows,
+  }
+}
+
+fn Sheet.answer(self) -> Row? {
+  @rows.filter(row => row.period == @asked and row.released < @decision).max_by(row => row.released)
+}
+
+fn Sheet.is_on_the_day(self, row: Row) -> Bool {
+  row.released / minutes_per_day == @decision / minutes_per_day
+}
+
+// Each has a stamp, a few words of its headline and of its advice, and its name in the history.
+table Finding  | stamp: Str   | headline: Str     | advice: Str       | title: Str {
+  right        | "Clean"      | "what was known"  | ""                | "Clean"
+  wrong_period | "Misread"    | "another period"  | ""                | "Wrong period"
+  stale        | "Stale"      | "passed over"     | "as soon as"      | "Too much caution"
+  same_day     | "Look-ahead" | "after the close" | "same date"       | "After the close"
+  unpublished  | "Look-ahead" | "period's end"    | "the day it ends" | "Period's end"
+  revision     | "Look-ahead" | "revision"        | "corrected"       | "Final revision"
+}
+
+fn Sheet.finding(self, pick: Row?) -> Finding {
+  if pick == @answer() { return :right }
+  row = pick else return :stale
+  if row.period != @asked { return :wrong_period }
+  if row.released < @decision { return :stale }
+  if @is_on_the_day(row) { return :same_day }
+  if row.stage == "First release" { :unpublished } else { :revision }
+}
+
+fn check_verdict(tab: BrowserTab, sheet: Sheet, pick: Row?) {
+  finding = sheet.finding(pick)
+  expect text_of(tab, ".verdict .stamp") == finding.stamp
+  expect text_of(tab, ".verdict h3").contains(finding.headline)
+  expect text_of(tab, ".advice").contains(finding.advice)
+  expect tab.count(css(".verdict.right")) == if finding == :right { 1 } else { 0 }
+  expect text_of(tab, ".choice.answer")
+    == (sheet.answer()?.value else "Nothing had been published yet")
+
+  said = text_of(tab, ".verdict p")
+  if pick is some(row) and finding != :right {
+    expect said.starts_with("{row.value} is the {row.stage.lower_ascii()} for {row.period}.")
+  }
+
+  if sheet.answer() is some(known) {
+    days = sheet.decision / minutes_per_day - known.released / minutes_per_day
+    wait = if days == 0 { "" } else { "{days} day" }
+    expect said.contains("is {known.value}, the {known.stage.lower_ascii()}. It came out {wait}")
+  } else {
+    expect said.contains("Nothing had been published for {sheet.asked}.")
+  }
+}
+
+fn values_of(rows: [Row]) -> List<Text> { rows.map(row => row.value).sorted() }
+
+fn check_drawings(tab: BrowserTab, sheet: Sheet) {
+  expect text_of(tab, ".lanes .known") == (sheet.answer()?.value else "")
+  expect tab.texts(css(".lanes .unreleased")).sorted()
+    == values_of(sheet.rows.filter(row => row.released >= sheet.decision))
+
+  today = sheet.rows.filter(row => row.period == sheet.asked and sheet.is_on_the_day(row))
+  expect tab.texts(css(".day .release")).map(label => Text(label.cut(' ').0)) == values_of(today)
+  expect tab.count(css(".day .known")) == today.count(row => row.released < sheet.decision)
+  expect text_of(tab, "output").ends_with(match sheet.answer() {
+    some(known) => "{sheet.asked} stands at {known.value}."
+    none => "nothing is out for {sheet.asked}."
+  })
+}
+
+fn check_history(tab: BrowserTab, sheet: Sheet, pick: Row?) {
+  tab.click("Your habits")
+  expect tab.texts(css(".history td"))[2..5]
+    == [pick?.value else "Nothing", sheet.answer()?.value else "Nothing", sheet.finding(pick).title]
+  tab.click("Drill")
+}
+
+test "every pick gets the verdict that can be worked out from the screen" {
+  set_time_limit(120s)
+  (gap, rank) = (each(Habit.all), each(Rank.all))
+  tab = open_tab("/")
+
+  // Seniors have more cases, since there are several clocks to meet.
+  for turn in 0..if rank == :senior { 6 } else { 2 } {
+    question = invent_question(gap, rank, 100 * Int(gap) + 10 * Int(rank) + turn)
+    start_on(tab, question)
+    sheet = read_sheet(tab)
+    picks: List<Row?> = [none] + sheet.rows.map(row => some(row))
+    for pick in picks {
+      start_on(tab, question)
+      tab.press(pick?.digit else "0")
+      check_verdict(tab, sheet, pick)
+      check_drawings(tab, sheet)
+      check_history(tab, sheet, pick)
+    }
+  }
+}
