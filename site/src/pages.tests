@@ -13,6 +13,25 @@ pub fn open_on(question: Question) -> BrowserTab {
   tab
 }
 
+// Opens a drill that's already under way.
+pub fn resume(drill: Drill) -> BrowserTab {
+  tab = open_blank_tab()
+  tab.visit("/")
+  tab.store(:local, "drill", json.encode(drill))
+  tab
+}
+
+// A drill after this many right answers, with the next case waiting.
+pub fn faultless_drill(answers: Size) -> Drill {
+  var drill = Drill(1)
+  for seed in 0..answers {
+    drill.answer(copy drill.case, drill.case.question.answer())
+    drill.advance(seed + 2)
+  }
+
+  drill
+}
+
 pub fn start_on(tab: BrowserTab, question: Question) {
   case = json.encode(Case { number: 1, question, reason: :survey })
   tab.store(:local, "drill", `{"profile":{},"attempts":[],"case":` + case + "}")
@@ -30,6 +49,12 @@ pub fn answer_rightly(tab: BrowserTab) {
     some(value) => tab.click(question.metric.unit.show(value))
     none => tab.click("Nothing had been published yet")
   }
+}
+
+pub fn pick_another_period(tab: BrowserTab) {
+  question = saved_drill(tab).case.question
+  other = Version { period: if question.asked == 0 { 1 } else { 0 }, stage: :first }
+  tab.click(question.metric.unit.show(question.timeline.value(other)))
 }
 
 pub fn pick_final_revision(tab: BrowserTab) {

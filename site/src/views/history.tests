@@ -1,5 +1,5 @@
 import test_tabs { css, open_tab }
-import ../pages { answer_rightly, open_on, text_of }
+import ../pages { answer_rightly, faultless_drill, open_on, resume, text_of }
 import ../rules/samples { close_call, still_waiting }
 
 with test_tabs
@@ -33,4 +33,22 @@ test "an old case opens as it was answered" {
   expect text_of(tab, "dialog output") == "Thu 30 May 2019 at 16:00: Q1 2019 stands at $1.42."
   tab.click("Close")
   expect tab.count(css("dialog")) == 0
+}
+
+test "the last 100 cases can all be reached, and each opens as itself" {
+  tab = resume(faultless_drill(103))
+  tab.click("Your habits")
+  tab.click("Review case 100")
+  expect text_of(tab, "dialog .prompt hgroup p").starts_with("Case 100 ")
+  tab.click("Close")
+
+  var listed = tab.texts(css(".history td:first-child"))
+  while not tab.is_disabled("Next page") {
+    tab.click("Next page")
+    listed += tab.texts(css(".history td:first-child"))
+  }
+
+  expect listed == List.filled_by(100, row => "{103 - row}")
+  tab.click("Review case 4")
+  expect text_of(tab, "dialog .prompt hgroup p").starts_with("Case 4 ")
 }

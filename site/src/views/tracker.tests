@@ -1,5 +1,8 @@
-import test_tabs { css }
-import ../pages { answer_rightly, open_on, pick_final_revision, text_of }
+import test_tabs { BrowserTab, css }
+import ../pages {
+  answer_rightly, faultless_drill, open_on, pick_another_period, pick_final_revision, resume,
+  text_of,
+}
 import ../rules/samples { close_call }
 
 with test_tabs
@@ -38,4 +41,31 @@ test "twelve right answers bring two promotions and a sign-off" {
 
   expect milestones == ["4: Promoted: Analyst.", "8: Promoted: Senior analyst.", "12: Signed off."]
   expect text_of(tab, ".run") == "Cleared | Cleared | Cleared | Cleared"
+}
+
+// The verdict, the tracker and the report each say so in their own words.
+fn signs_of_sign_off(tab: BrowserTab) -> List<Bool> {
+  milestone = text_of(tab, ".milestone b") == "Signed off."
+  goal = text_of(tab, ".tracker > p").starts_with("Every gap is cleared.")
+  tab.click("Your habits")
+  report = text_of(tab, "h2") == "You're signed off."
+  tab.click("Drill")
+  [milestone, goal, report]
+}
+
+test "a wrong period ends a run and the sign-off, until three more are right in that gap" {
+  tab = resume(faultless_drill(11))
+  answer_rightly(tab)
+  expect signs_of_sign_off(tab) == [true, true, true]
+
+  tab.click("Next case")
+  pick_another_period(tab)
+  expect tab.texts(css(".run")).sorted() == ["Cleared", "Cleared", "Cleared", "Under way"]
+  for _ in 0..3 {
+    expect signs_of_sign_off(tab) == [false, false, false]
+    tab.click("Next case")
+    answer_rightly(tab)
+  }
+
+  expect signs_of_sign_off(tab) == [true, true, true]
 }
