@@ -2,7 +2,8 @@ import test_tabs { css, open_tab }
 import ./pages { open_on, pick_final_revision, text_of }
 import ./rules/invent { invent_question }
 import ./rules/question { Question }
-import ./rules/samples { close_call, revised_at_the_close, still_waiting }
+import ./rules/samples { at, close_call, first_quarter, revised_at_the_close, still_waiting }
+import ./rules/timeline { Period, Timeline }
 
 with test_tabs
 
@@ -26,6 +27,13 @@ test "a vendor with its own clock says so, and its stamps are on that clock" {
   tab = open_on(Question { ..close_call(), vendor_offset: -3 })
   expect tab.is_visible("This vendor's clock is 3 hours behind the exchange's.")
   expect tab.texts(css(".when"))[1] == "30 May 2019 13:05"
+}
+
+test "a release that's past midnight on the vendor's clock has the vendor's date" {
+  late = Period { ..first_quarter(), revised: at("2019-05-30", 19, 30) }
+  timeline = Timeline([late], [142, 131, 118])
+  tab = open_on(Question { ..close_call(), timeline, vendor_offset: 5 })
+  expect tab.texts(css(".when"))[1] == "31 May 2019 00:30"
 }
 
 test "each pick gets its own verdict" {

@@ -110,5 +110,9 @@ pub fn Drill.advance(edit self, seed: Size) {
     (@case.question.gap == worst) == (@profile.just_passed != worst)
   }
 
+  claim if old @is_answered() {
+    (@case.question.gap, @case.reason) == @profile.next_gap(seed)
+  }
+
   if @is_answered() { @case = deal(@profile, seed) }
 }

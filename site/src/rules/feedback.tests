@@ -57,3 +57,11 @@ test "a decision's time is named by the trading day" {
   expect times.map(time => "{occasion(time)}")
     == ["at the open", "before the close", "at the close", "after the close"]
 }
+
+test "a case says which gap it was in, and why" {
+  question = Question { ..close_call(), decision: at("2019-05-30", 18, 0), gap: :overcaution }
+  expect why_this_case(Case { number: 2, question, reason: :mixed_in })
+    == "This decision was placed just after a release, as a change from the gap you're working on."
+  expect why_this_case(Case { number: 1, question: close_call(), reason: :survey })
+    == "This decision was placed between the close and a release that evening."
+}

@@ -99,3 +99,19 @@ test "any period may be the one that's asked about" {
   rank = each(Rank.all)
   expect Set.of(sample(each(Habit.all), rank).map(question => question.asked)).size == rank.periods
 }
+
+test "there are company reports and statistics, and each has its own kind of publisher" {
+  questions = sample(:period_end, :trainee)
+  expect Set.of(questions.map(question => question.metric)) == Set.of(Metric.all)
+  expect questions.any(it => it.publisher == "Statistics Veldmark")
+  expect questions.all(it => it.publisher != "Statistics Veldmark" or it.metric.source != :company)
+}
+
+test "revisions go down as well as up, so the size of a value doesn't tell its version" {
+  raised = sample(:final_revision, :trainee).count(question => {
+    values = Stage.all.map(stage => question.timeline.value(Version { period: 0, stage }))
+    values[1] > values[0]
+  })
+
+  expect 70 <= raised <= 130
+}

@@ -53,3 +53,7 @@ test "a faultless analyst sees each gap three times, and is then signed off" (ro
 
   expect profile.is_signed_off() and profile.rank() == :senior
 }
+
+test "gaps that are equally practiced come in no fixed order" {
+  expect Set.of(List.filled_by(4, roll => Profile().next_gap(roll).0)) == Set.of(Habit.all)
+}

@@ -12,6 +12,12 @@ fn open_lab() -> BrowserTab {
 test "the table gives each backtest's profit and its days of peeking" {
   tab = open_lab()
   expect text_of(tab, ".reading b") == "After the close | Final revision | Period's end | Honest"
+  expect tab.texts(css(".reading small")) == [
+    "Trades at 16:00 on a release from 16:05.",
+    "Has the final number once the quarter ends.",
+    "Has the first release once the quarter ends.",
+    "Uses only what was out.",
+  ]
   expect text_of(tab, "td:nth-child(3)") == "+$13,473 | +$9,028 | +$7,572 | −$54"
 
   // Forty quarters have three evening releases each.
