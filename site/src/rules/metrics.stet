@@ -55,6 +55,11 @@ pub fn Unit.show(self, value: Int) -> Text {
   "{sign}{@prefix}{value.abs() / scale}{fraction}{@suffix}"
 }
 
+pub proof fn values_that_differ_look_different(unit: Unit, one: Int, other: Int) {
+  require one != other
+  claim unit.show(one) != unit.show(other)
+}
+
 // As in "Q1 2019" or "Mar 2019".
 pub fn period_name(period: Period) -> Text {
   "{short_period_name(period)} {date_of(period.first_day).year}"

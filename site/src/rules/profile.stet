@@ -140,6 +140,7 @@ pub Reason is Json
 // After a right answer in the worst gap, one other gap is mixed in. Otherwise an analyst could
 // clear a habit by giving the same answer three times without reading.
 pub fn Profile.next_gap(self, roll: Size) -> (Habit, Reason) {
+  claim never panics
   claim if @worst_habit() is some(worst) { (result.0 == worst) == (@just_passed != worst) }
 
   // The reason that's given is true.

@@ -59,6 +59,7 @@ pub fn Question.offers(self, pick: Int?) -> Bool {
 }
 
 pub fn Question.judge(self, pick: Int?) -> Verdict {
+  claim never panics
   claim (result == :right) == (pick == @answer())
 
   // A value from the future, or from another period, is never marked right.
