@@ -2,6 +2,7 @@ import icons { Icon }
 import site
 import widgets/dialog
 import widgets/tabs
+import ./rules/drill { Drill }
 import ./session
 import ./views/drill_screen { DrillScreen }
 import ./views/lab_screen { LabScreen }
@@ -12,6 +13,9 @@ const config = site.Config { base: "./" }
 // Progress is only erased after a yes, and there's no other way to save than these three.
 claim before session.start_over() { dialog.confirm returned true }
 claim never uses Storage.set except [session.answer, session.advance, session.start_over]
+
+// Nor is a new drill made without a yes, other than the one that stands in until there's a save.
+claim before Drill.new(seed) { seed == session.first_seed or dialog.confirm returned true }
 
 table Screen | label: Str {
   drill      | "Drill"

@@ -3,7 +3,7 @@ import storage
 import ./rules/drill { Case, Drill }
 
 // Everyone's first case is the same one, so that reloading before an answer doesn't change it.
-const first_seed = 2
+pub const first_seed = 2
 
 live saved = storage.slot("drill", Drill(first_seed))
 

@@ -68,6 +68,9 @@ pub fn Drill.answer(edit self, seen: Case, pick: Int?) {
     @profile.follows(old @profile, seen.question.gap, seen.question.judge(pick))
   }
 
+  // The verdict that's shown is the one that was counted.
+  claim if counts and @attempt() is some(made) { made.verdict() == seen.question.judge(pick) }
+
   // Nobody loses a slip but by a third right answer in a row, given in that habit's own gap.
   claim every habit: Habit {
     if @profile.tally(habit).open_slips < (old @profile).tally(habit).open_slips {
