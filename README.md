@@ -24,6 +24,8 @@ are experimental. It has only been tried in Chromium.
   the final revision is right, avoiding both would pass.
 - A peek at a release from the decision's own day counts as "after the close", whichever version it
   is. A peek at a revision on any later day counts as "final revision".
+- A sign-off can be lost. Any wrong answer ends a run, even a value from the wrong period, and it
+  takes three more in a row to clear that gap again.
 
 ## The rules
 
@@ -36,7 +38,7 @@ are experimental. It has only been tried in Chromium.
    |-|-|
    | Period's end | between a period's end and its first release |
    | Final revision | between a release and its revision |
-   | After the close | from the close, or just before it, to a release that evening |
+   | After the close | from the close, or five minutes before it, to a release that evening |
    | Too much caution | the week after a release |
 
 4. The next decision goes in the gap of the habit with the most open slips. After a right answer
@@ -51,32 +53,73 @@ open from 09:30 to 16:00.
 
 ## What's proved
 
-These hold for every input, whenever the call returns.
+These hold for every input, whenever the call returns. They're about the values that the page is
+given to draw, and no proof says what it draws.
+
+**A case**
 
 - The answer follows rule 1, and nothing that's released at or after the decision can change it.
-- A pick is marked right exactly when it's that answer. A value from the future or from another
+- No two versions on a timeline have the same value, or are written out the same. Each value leads
+  back to its own version.
+- The records list every version once, and any of them can be picked. Each digit is bound to the
+  value in its own row.
+- Every decision that's dealt is inside the gap that it counts toward. After the close, that's from
+  15:55 to 16:00, on the day of a release at 16:00 or later.
+- A case has the rank that 4 or 8 right answers have earned, and that rank's number of periods. Only
+  a senior's vendor has another clock, which shifts each stamp by its offset.
+
+**A verdict**
+
+- A pick is marked right exactly when it's the answer. A value from the future or from another
   period never is.
-- No two versions on a timeline have the same value, and each value leads back to its own version.
-- A wrong pick from the requested period is called a peek exactly when it wasn't out yet.
-- A decision that's placed in a gap is inside it. An analyst who follows a habit, as
-  `Habit.reads` models it, is always wrong in that habit's gap, and that habit is the one named.
-- A slip adds one to its habit's open slips, and only a run of three in its gap removes them.
-- The next decision is in the gap with the most open slips, unless that gap has just been passed.
+- A pick from the requested period is called a peek exactly when it wasn't out yet, whatever the
+  vendor's clock. It's "after the close" if it came out on the decision's day. Otherwise it's
+  "period's end" for a first release, and "final revision" for the rest.
+- An analyst who follows a habit, as `Habit.reads` models it, is always wrong in that habit's gap,
+  and that habit is the one named.
+
+**Progress**
+
+- An answer counts toward its own case's gap, and a slip against the habit that its verdict names.
+  Only a third right answer in a row in a habit's own gap removes its slips. Blind spots and the
+  sign-off follow rule 5.
+- The next decision is in the gap with the most open slips, with a tie going to the latest slip. If
+  that gap has just been passed, the case counts toward another. An analyst with no open slips is
+  sent to a gap that isn't cleared, while there is one.
 - A second answer to a case, or an answer to one that has gone, changes nothing. Nor does asking for
-  the next case before answering.
-- The honest backtest never trades on a version that isn't out.
+  the next case before answering. The last 100 answers are kept, in order.
+- The page only saves by answering, moving on or starting over, and only starts over after a yes in
+  a dialog. This rests on Stet's experimental model of a page. What each of the three saves is only
+  tested.
+
+**The backtest**
+
+- Each day, the honest backtest gains what the latest version that was out before the close would
+  gain. Rewriting the figures that weren't out doesn't change that. The proof takes the market as
+  given, and doesn't cover the profits of the three that peek.
+
+## What's checked as the page runs
+
+Saved progress is checked as it's read, and gives way to a new drill if it fails. Values have to
+differ, releases have to be in order, a pick has to be on its timeline, and each decision has to
+catch its habit. That last check is wider than rule 3, since it allows any time up to 16:00 on the
+day of an evening release. The counts aren't checked against the past cases.
 
 ## What's only tested
 
-- That inventing a case always finishes without a panic, on a trading day, and that values which
-  differ also look different when they're written out.
-- Which habit is named for a peek outside that habit's own gap. Simulated analysts with each habit
-  play the drill, and have to be recognized and then cleared.
-- Ties between habits, the choice of a mixed-in gap, ranks and the sign-off.
-- The vendor's clock, the calendar and all of the wording.
-- The backtests' profits, and that the idea has no edge, which is an average over 40 histories.
-- All that the page draws and saves. Page tests read back the records, verdicts, counts and the
-  positions in the drawings, and try the keys, a reload, two tabs, damaged storage and a small phone.
+- That inventing a case always finishes without a panic, on a trading day.
+- That the instructive cases get dealt: a release in the decision's own minute, which only seniors
+  meet, a fair release from the same day, and a vendor's clock that matters. So is the variety of
+  the cases, and that a senior's records are shuffled.
+- That an analyst with each habit is recognized within a few cases, and then cleared. Which gap is
+  mixed in is only tested too.
+- The calendar and the wording.
+- The peeking backtests' profits, and that the idea has no edge, which is an average over 40
+  histories.
+- All that the page draws and saves. In site/src/reader.tests, an analyst who has only the screen
+  works out 40 invented cases, and tries every pick. Other page tests read back the counts, the
+  history and the positions in the drawings. They try the keys, a reload, tabs that race, storage
+  that's damaged or full, and a small phone.
 
 ## The code
 
