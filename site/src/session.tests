@@ -2,7 +2,7 @@
 import json
 import test_tabs { BrowserTab, css, open_tab }
 import ./pages { open_on, pick_final_revision, saved_drill, text_of }
-import ./rules/samples { close_call }
+import ./rules/samples { close_call, day }
 
 with test_tabs
 
@@ -83,4 +83,21 @@ test "each fresh start has a first case of its own" {
   }
 
   expect timelines.size == 3
+}
+
+test "a saved case that breaks a rule is never shown" {
+  (sound, damaged) = each(
+    ("[142,131,", "[142,142,"),
+    (":{day("2019-08-06")},", ":{day("2019-05-01")},"),
+    (`"gap":"after_close"`, `"gap":"period_end"`),
+    (`"pick":131`, `"pick":7`),
+  )
+  tab = open_on(close_call())
+  tab.click("$1.31")
+  text = json.encode(saved_drill(tab))
+  expect text.contains(sound) and text_of(tab, ".prompt hgroup p") == "Case 1 · Orrin & Vale"
+
+  tab.store(:local, "drill", text.replace(sound, damaged))
+  tab.reload()
+  expect text_of(tab, ".prompt hgroup p") == "Case 1 · Harrowgate Outfitters"
 }
