@@ -35,6 +35,19 @@ test "an analyst with one habit is recognized, pressed on it, and let go once it
   expect drill.case.reason == :survey
 }
 
+test "a senior who takes up another way of peeking has no blind spot after the close" {
+  habit = each(Habit.period_end, Habit.final_revision)
+  var accused = 0
+  for seed in 0..100 {
+    var drill = Drill(seed)
+    play(edit drill, none, 12, u32(101 * seed))
+    play(edit drill, habit, 8, u32(103 * seed))
+    if drill.profile.tally(:after_close).standing() == :blind_spot { accused += 1 }
+  }
+
+  expect accused == 0
+}
+
 test "a mixed-in case counts toward its own gap, and not the weak one" (habit: Habit, seed: u32) {
   var drill = Drill(seed)
   play(edit drill, habit, 6, seed)
