@@ -1,6 +1,6 @@
 // The whole of an analyst's progress, which is what the page saves.
 import json { Json }
-import ./habits { Habit }
+import ./habits { Habit, diagnose }
 import ./invent { invent_question }
 import ./profile { Profile, Reason }
 import ./question { Question, Verdict }
@@ -111,6 +111,16 @@ pub fn Drill.advance(edit self, seed: Size) {
   // It's also counted toward that gap. Straight after a pass there, it's counted toward another.
   claim if old @is_answered() and @profile.worst_habit() is some(worst) {
     (@case.question.gap == worst) == (@profile.just_passed != worst)
+  }
+
+  // Following one habit never gives an analyst the second slip that makes another a blind spot.
+  claim every followed: Habit {
+    (period, decision) = (@case.question.period(), @case.question.decision)
+    if old @is_answered()
+        and diagnose(period, decision, followed.reads(period, decision)) is some(named)
+        and @profile.tally(named).open_slips == 1 {
+      named == followed
+    }
   }
 
   claim if old @is_answered() {
