@@ -35,7 +35,9 @@ pub fn Drill.new(seed: Size) -> Drill {
 
 fn deal(profile: Profile, seed: Size) -> Case {
   (gap, reason) = profile.next_gap(seed)
-  question = invent_question(gap, profile.rank(), seed)
+
+  // One more slip would make a blind spot, so this case has to tell the habits apart.
+  question = invent_question(gap, profile.rank(), seed, is_clear_cut: reason == :aimed(1))
   Case { number: profile.answered + 1, question, reason }
 }
 

@@ -87,6 +87,13 @@ pub fn diagnose(period: Period, decision: Stamp, pick: Stage?) -> Habit? {
   if picked == :first { :period_end } else { :final_revision }
 }
 
+// Whichever habit an analyst follows here, a slip is put down to that one.
+pub spec fn tells_habits_apart(period: Period, decision: Stamp) -> Bool {
+  every habit: Habit {
+    if diagnose(period, decision, habit.reads(period, decision)) is some(named) { named == habit }
+  }
+}
+
 // A habit never gets away with it inside its own gap, and it's called by its own name there.
 pub proof fn each_gap_catches_its_habit(habit: Habit, period: Period, decision: Stamp) {
   require habit.has_in_gap(period, decision)

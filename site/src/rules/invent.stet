@@ -1,7 +1,7 @@
 // Invents a question from a seed.
 import random { Rng }
 import ./calendar { Day, Stamp, first_day_of, trading_day_from }
-import ./habits { Habit }
+import ./habits { Habit, tells_habits_apart }
 import ./metrics { Metric }
 import ./placing { one_of, place_decision }
 import ./question { Question }
@@ -12,10 +12,15 @@ const first_year = 2009
 const last_year = 2024
 const release_times = [7 * 60, 8 * 60 + 30, 10 * 60, 14 * 60, 16 * 60 + 5, 16 * 60 + 30, 17 * 60]
 
-pub fn invent_question(gap: Habit, rank: Rank, seed: Int) -> Question {
+// A release after the close that's also the first or the final one catches two habits with one
+// pick. That's left out of a clear-cut case, and of all a trainee's.
+pub fn invent_question(gap: Habit, rank: Rank, seed: Int, is_clear_cut: Bool = false) -> Question {
   claim result.gap == gap and result.rank == rank and result.is_in_gap()
   claim result.timeline.periods.size == if rank == :trainee { 2 } else { 3 }
   claim rank == :senior or result.vendor_offset == 0
+  claim if is_clear_cut or rank == :trainee or gap != :after_close {
+    tells_habits_apart(result.period(), result.decision)
+  }
 
   var rng = random.new(seed)
   metric = one_of(Metric.all, edit rng)
@@ -26,7 +31,8 @@ pub fn invent_question(gap: Habit, rank: Rank, seed: Int) -> Question {
   }
 
   asked = rng.below(periods.size)
-  decision = place_decision(edit periods[asked], gap, rank, edit rng)
+  decision =
+    place_decision(edit periods[asked], gap, rank, is_clear_cut or rank == :trainee, edit rng)
   Question {
     publisher: one_of(metric.publishers(), edit rng),
     metric,

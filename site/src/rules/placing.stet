@@ -1,15 +1,22 @@
 // Puts a decision inside a habit's gap.
 import random { Rng }
 import ./calendar { Day, Minute, Stamp, last_orders, market_close, market_open, trading_day_from }
-import ./habits { Habit }
+import ./habits { Habit, tells_habits_apart }
 import ./rank { Rank }
 import ./timeline { Period, Stage }
 
 pub const evening_run = 18 * 60
 
 // The two gaps that lie within a day may move a release to another time on its own day.
-pub fn place_decision(edit period: Period, gap: Habit, rank: Rank, edit rng: Rng) -> Stamp {
+pub fn place_decision(
+  edit period: Period,
+  gap: Habit,
+  rank: Rank,
+  is_clear_cut: Bool,
+  edit rng: Rng,
+) -> Stamp {
   claim gap.has_in_gap(period, result)
+  claim if is_clear_cut or gap != :after_close { tells_habits_apart(period, result) }
   claim period.first_day == old period.first_day and period.last_day == old period.last_day
   claim every stage: Stage {
     period.released(stage).day == (old period).released(stage).day
@@ -22,7 +29,7 @@ pub fn place_decision(edit period: Period, gap: Habit, rank: Rank, edit rng: Rng
     } else {
       somewhere_between(period.revised.day, period.final.day, edit rng)
     }
-    :after_close => just_before_a_release(edit period, rank, edit rng)
+    :after_close => just_before_a_release(edit period, rank, is_clear_cut, edit rng)
     :overcaution => just_after_a_release(edit period, edit rng)
   }
 }
@@ -38,9 +45,14 @@ fn usual_minute(edit rng: Rng) -> Minute {
   one_of([market_open, last_orders, market_close, market_close, evening_run], edit rng)
 }
 
-fn just_before_a_release(edit period: Period, rank: Rank, edit rng: Rng) -> Stamp {
-  // A trainee who picks the middle version can't have been led there by one of the other habits.
-  stage: Stage = if rank == :trainee { :revised } else { one_of(Stage.all, edit rng) }
+fn just_before_a_release(
+  edit period: Period,
+  rank: Rank,
+  is_clear_cut: Bool,
+  edit rng: Rng,
+) -> Stamp {
+  // Someone who picks the middle version can't have been led there by one of the other habits.
+  stage: Stage = if is_clear_cut { :revised } else { one_of(Stage.all, edit rng) }
 
   // Only a senior meets a release that's stamped in the very minute of the close.
   delay = one_of([if rank == :senior { 0 } else { 5 }, 1, 5, 15, 30, 60], edit rng)

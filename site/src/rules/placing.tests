@@ -4,7 +4,7 @@ import ./samples { first_quarter }
 
 fn placed(gap: Habit, rank: Rank, seed: Int) -> (Period, Stamp) {
   var period = first_quarter(), rng = random.new(seed)
-  decision = place_decision(edit period, gap, rank, edit rng)
+  decision = place_decision(edit period, gap, rank, rank == :trainee, edit rng)
   (period, decision)
 }
 
