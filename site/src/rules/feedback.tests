@@ -1,4 +1,4 @@
-import ./samples { at, close_call, still_waiting }
+import ./samples { at, close_call, revised_at_the_close, still_waiting }
 
 fn attempt(question: Question, pick: Int?) -> Attempt {
   Attempt { case: Case { number: 1, question, reason: :survey }, pick }
@@ -23,6 +23,11 @@ test "there's no source for a right answer, or for picking nothing" {
 test "only the last version is called the final revision" {
   expect headline(attempt(still_waiting(), 161)) == "You used the final revision."
   expect headline(attempt(still_waiting(), 156)) == "You used a revision that wasn't out yet."
+}
+
+test "a release that's stamped at the close isn't said to be from after it" {
+  tied = Question { ..close_call(), timeline: revised_at_the_close() }
+  expect headline(attempt(tied, 131)) == "You used a release that came right at the close."
 }
 
 test "the right answer is given with its timing" {
@@ -64,4 +69,11 @@ test "a case says which gap it was in, and why" {
     == "This decision was placed just after a release, as a change from the gap you're working on."
   expect why_this_case(Case { number: 1, question: close_call(), reason: :survey })
     == "This decision was placed between the close and a release that evening."
+}
+
+test "a decision before the close isn't said to be placed after it" {
+  question = Question { ..close_call(), decision: at("2019-05-30", 15, 55) }
+  expect occasion(question.decision) == "before the close"
+  expect why_this_case(Case { number: 1, question, reason: :survey })
+    == "This decision was placed near the close, too early for that day's release."
 }
