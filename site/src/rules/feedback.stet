@@ -4,7 +4,7 @@ import ./drill { Attempt, Case }
 import ./habits { Habit }
 import ./metrics { period_name }
 import ./question { Question }
-import ./timeline { Version }
+import ./timeline { Stage, Version }
 
 pub fn show_pick(question: Question, pick: Int?) -> Text {
   question.metric.unit.show(pick else return "Nothing")
@@ -15,6 +15,16 @@ pub fn picked_version(attempt: Attempt) -> Version? {
 }
 
 pub fn headline(attempt: Attempt) -> Str {
+  // A pick is said to be from after the close exactly when it's from after 16:00 that same day.
+  spec question = attempt.case.question
+  claim (result == "You used a release from after the close.") == any stage: Stage {
+    released = question.period().released(stage)
+    attempt.pick == question.value_of(stage)
+      and not released.is_before(question.decision)
+      and released.day == question.decision.day
+      and released.minute > 16 * 60
+  }
+
   match attempt.verdict() {
     :right => "That's what was known."
     :wrong_period => "That's another period's figure."
