@@ -64,6 +64,7 @@ table Finding  | stamp: Str   | headline: Str     | advice: Str       | title: S
   wrong_period | "Misread"    | "another period"  | ""                | "Wrong period"
   stale        | "Stale"      | "passed over"     | "as soon as"      | "Too much caution"
   same_day     | "Look-ahead" | "after the close" | "same date"       | "After the close"
+  at_the_close | "Look-ahead" | "at the close"    | "same date"       | "After the close"
   unpublished  | "Look-ahead" | "period's end"    | "the day it ends" | "Period's end"
   revision     | "Look-ahead" | "revision"        | "corrected"       | "Final revision"
 }
@@ -73,7 +74,10 @@ fn Sheet.finding(self, pick: Row?) -> Finding {
   row = pick else return :stale
   if row.period != @asked { return :wrong_period }
   if row.released < @decision { return :stale }
-  if @is_on_the_day(row) { return :same_day }
+  if @is_on_the_day(row) {
+    return if row.released % minutes_per_day == 16 * 60 { :at_the_close } else { :same_day }
+  }
+
   if row.stage == "First release" { :unpublished } else { :revision }
 }
 

@@ -14,6 +14,10 @@ pub fn picked_version(attempt: Attempt) -> Version? {
   attempt.case.question.timeline.source_of(try attempt.pick)
 }
 
+fn picked_release(attempt: Attempt) -> Stamp? {
+  attempt.case.question.timeline.released(try picked_version(attempt))
+}
+
 pub fn headline(attempt: Attempt) -> Str {
   // A pick is said to be from after the close exactly when it's from after 16:00 that same day.
   spec question = attempt.case.question
@@ -29,7 +33,11 @@ pub fn headline(attempt: Attempt) -> Str {
     :right => "That's what was known."
     :wrong_period => "That's another period's figure."
     :slip(:period_end) => "You went by the period's end."
-    :slip(:after_close) => "You used a release from after the close."
+    :slip(:after_close) => if picked_release(attempt)?.minute == market_close {
+      "You used a release that came right at the close."
+    } else {
+      "You used a release from after the close."
+    }
     :slip(:overcaution) => "You passed over a release that was out."
     :slip(:final_revision) => if picked_version(attempt)?.stage == :final {
       "You used the final revision."

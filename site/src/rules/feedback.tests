@@ -68,7 +68,7 @@ test "a case says which gap it was in, and why" {
   expect why_this_case(Case { number: 2, question, reason: :mixed_in })
     == "This decision was placed just after a release, as a change from the gap you're working on."
   expect why_this_case(Case { number: 1, question: close_call(), reason: :survey })
-    == "This decision was placed between the close and a release that evening."
+    == "This decision was placed near the close, too early for that day's release."
 }
 
 test "a decision before the close isn't said to be placed after it" {

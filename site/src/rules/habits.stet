@@ -7,7 +7,7 @@ import ./timeline { Period, Stage }
 pub table Habit  | title: Str         | gap_name: Str {
   period_end     | "Period's end"     | "between a period's end and its first release"
   final_revision | "Final revision"   | "between a release and its revision"
-  after_close    | "After the close"  | "between the close and a release that evening"
+  after_close    | "After the close"  | "near the close, too early for that day's release"
   overcaution    | "Too much caution" | "just after a release"
 }
 
