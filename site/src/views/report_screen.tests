@@ -1,5 +1,5 @@
 import test_tabs { css, open_tab }
-import ../pages { answer_rightly, open_on, pick_final_revision, text_of }
+import ../pages { answer_rightly, open_on, pick_final_revision, saved_drill, text_of }
 import ../rules/samples { close_call }
 
 with test_tabs
@@ -44,6 +44,29 @@ test "a habit that's been cleared keeps its count of slips" {
   tab.click("Your habits")
   expect text_of(tab, "h2") == "No habit stands against you."
   expect text_of(tab, ".habit:nth-child(2) dd") == "1 | 3 of 3"
+}
+
+test "a slip that's made again after clearing isn't said to have been made just once" {
+  tab = open_on(close_call())
+  pick_final_revision(tab)
+  for _ in 0..5 {
+    tab.click("Next case")
+    answer_rightly(tab)
+  }
+
+  // The survey comes to a case in which the final revision is a peek from a later day.
+  tab.click("Next case")
+  while saved_drill(tab).case.question.gap != :period_end {
+    answer_rightly(tab)
+    tab.click("Next case")
+  }
+
+  pick_final_revision(tab)
+  tab.click("Next case")
+  answer_rightly(tab)
+  expect text_of(tab, ".verdict small").ends_with("since you have 1 slip of that kind to clear.")
+  tab.click("Your habits")
+  expect tab.texts(css(".habit:nth-child(2) dd"))[0] == "2"
 }
 
 test "starting over asks first, and then erases everything" {
