@@ -71,7 +71,7 @@ test "a slip is traced to its source, and the next case is put in the same gap" 
   tab.click("Nothing had been published yet")
   expect text_of(tab, ".verdict h3") == "That's what was known."
   expect text_of(tab, ".verdict small")
-    == "This decision was placed between a period's end and its first release, since you've made that slip once."
+    == "This decision was placed between a period's end and its first release, since you have 1 slip of that kind to clear."
 }
 
 test "the advice and the next gap follow the slip, and not the gap it was made in" {
@@ -84,7 +84,7 @@ test "the advice and the next gap follow the slip, and not the gap it was made i
   }
 
   expect text_of(tab, ".verdict small")
-    .ends_with("between a release and its revision, since you've made that slip 2 times.")
+    .ends_with("between a release and its revision, since you have 2 slips of that kind to clear.")
 }
 
 test "an answer can't be changed, even by reloading" {

@@ -106,8 +106,8 @@ pub table advice(habit: Habit) -> Str {
 pub fn why_this_case(case: Case) -> Text {
   placed = "This decision was placed {case.question.gap.gap_name}"
   match case.reason {
-    :aimed(1) => "{placed}, since you've made that slip once."
-    :aimed(slips) => "{placed}, since you've made that slip {slips} times."
+    :aimed(slips) =>
+      "{placed}, since you have {slips.with_noun("slip", "slips")} of that kind to clear."
     :mixed_in => "{placed}, as a change from the gap you're working on."
     :survey => "{placed}."
   }
