@@ -32,6 +32,15 @@ test "a late pick doesn't answer the first case of a drill that another tab has 
   expect saved_drill(tab) == Drill(7)
 }
 
+test "the timeline follows another tab's new drill, though its case has the same number" {
+  tab = open_on(close_call())
+  tab.click("$1.31")
+  var other = Drill(7)
+  other.answer(copy other.case, none)
+  tab.store(:local, "drill", json.encode(other))
+  expect text_of(tab, "output").starts_with(other.case.question.decision.label())
+}
+
 test "two tabs that both move on don't skip a case" {
   tab = open_on(close_call())
   tab.click("$1.42")
