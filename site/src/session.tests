@@ -1,10 +1,19 @@
 // Saving, mostly by two tabs that act on one case, each before it has heard from the other.
 import json
 import test_tabs { BrowserTab, css, open_tab }
-import ./pages { open_on, pick_final_revision, saved_drill, text_of }
+import ./pages { open_on, pick_final_revision, resume, saved_drill, text_of }
 import ./rules/samples { close_call, day }
 
 with test_tabs
+
+// A drill that's on its second case.
+fn second_case(seed: Size, is_answered: Bool) -> Drill {
+  var made = Drill(seed)
+  made.answer(copy made.case, none)
+  made.advance(seed + 1)
+  if is_answered { made.answer(copy made.case, none) }
+  made
+}
 
 fn save_unheard(tab: BrowserTab, drill: Drill) {
   tab.store(:local, "drill", json.encode(drill), is_heard: false)
@@ -39,6 +48,20 @@ test "the timeline follows another tab's new drill, though its case has the same
   other.answer(copy other.case, none)
   tab.store(:local, "drill", json.encode(other))
   expect text_of(tab, "output").starts_with(other.case.question.decision.label())
+}
+
+test "a tab that hears of another drill shows just what a reload would" {
+  (was_answered, is_answered) = (each(false, true), each(false, true))
+  (seed, screen) = (each(10, 20, 30), each("Drill", "Your habits"))
+  tab = resume(second_case(seed, was_answered))
+  if was_answered { tab.type("Time of day", "600") }
+  tab.click(screen)
+  tab.store(:local, "drill", json.encode(second_case(seed + 2, is_answered)))
+  heard = tab.screen()
+
+  tab.reload()
+  tab.click(screen)
+  expect heard == tab.screen()
 }
 
 test "two tabs that both move on don't skip a case" {
