@@ -15,7 +15,8 @@ pub view DrillScreen() {
   live case = session.drill.case
   live attempt = session.drill.attempt()
 
-  <div class="case" class.unanswered={@attempt is none} key={@case.number}>
+  // The key is the whole case, since a drill that's started over uses the same numbers again.
+  <div class="case" class.unanswered={@attempt is none} key={@case}>
     <Prompt case={@case}/>
     <Records question={@case.question} attempt={@attempt} on.pick={answer(@case, value)}/>
     <div class="outcome">
