@@ -133,3 +133,20 @@ test "a saved case that breaks a rule is never shown" {
   tab.reload()
   expect text_of(tab, ".prompt hgroup p") == "Case 1 · Harrowgate Outfitters"
 }
+
+test "an analyst whose progress can't be read is told so, until the new drill is saved" {
+  notice = "Your saved progress couldn't be read, so this is a new drill."
+  tab = resume(second_case(1, true))
+  expect not tab.is_visible(notice)
+
+  damaged = json.encode(saved_drill(tab)).replace(`"number":1,`, `"number":-1,`)
+  tab.store(:local, "drill", damaged)
+  tab.reload()
+  for screen in ["Your habits", "Drill"] {
+    tab.click(screen)
+    expect tab.is_visible(notice)
+  }
+
+  tab.click("Nothing had been published yet")
+  expect not tab.is_visible(notice) and tab.stored(:local, "drill.unread") == damaged
+}
