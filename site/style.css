@@ -36,6 +36,7 @@ p { margin: 0 }
 
 .masthead [role="tablist"] { margin: 0 0 0 auto; border: 0; box-shadow: none }
 [role="tabpanel"] { margin: 0; padding: 0; outline: none }
+main > .alert { margin-bottom: 1.25rem }
 
 /* The screens that are read from top to bottom. */
 .screen { display: grid; grid-template-columns: minmax(0, 1fr); gap: 1.25rem }

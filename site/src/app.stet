@@ -40,6 +40,11 @@ view Page() {
       </tabs.Tabs>
     </header>
     <main>
+      if session.is_unreadable {
+        <p class="alert warning" role="alert">
+          "Your saved progress couldn't be read, so this is a new drill."
+        </p>
+      }
       <tabs.Panel id="screens">
         match @screen {
           :drill => <DrillScreen/>

@@ -9,6 +9,9 @@ live saved = storage.slot("drill", Drill(first_seed))
 
 pub live drill = @saved.value
 
+// A new drill then stands in, and the next save moves the old text to the key "drill.unread".
+pub live is_unreadable = @saved.is_unreadable
+
 pub fn answer(seen: Case, pick: Int?) { @saved.change(it => it.answer(seen, pick)) }
 
 pub fn advance() {
