@@ -150,3 +150,13 @@ test "an analyst whose progress can't be read is told so, until the new drill is
   tab.click("Nothing had been published yet")
   expect not tab.is_visible(notice) and tab.stored(:local, "drill.unread") == damaged
 }
+
+test "a save that counts an answer which it doesn't hold leaves a drill that can be answered" {
+  tab = open_on(close_call())
+  text = json.encode(saved_drill(tab))
+  expect text.contains(`"answered":0`)
+  tab.store(:local, "drill", text.replace(`"answered":0`, `"answered":1`))
+  tab.reload()
+  tab.click("Nothing had been published yet")
+  expect tab.is_visible("Next case")
+}
