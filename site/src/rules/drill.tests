@@ -88,3 +88,19 @@ test "a long drill keeps its latest cases and all of its counts, and reads back"
   expect drill.profile.right == 103
   expect json.try_decode<Drill>(json.encode(drill)) == drill
 }
+
+test "whichever digit of a save is damaged, what's read has each answer with its own case" {
+  var drill = Drill(1)
+  play(edit drill, none, 2, 2)
+  if each(false, true) { drill.answer(copy drill.case, none) }
+
+  text = json.encode(drill)
+  for at, byte in text.bytes {
+    if not byte.is_digit() { continue }
+    for digit in 0..=3 {
+      loaded = json.try_decode<Drill>("{text[..at]}{digit}{text[at + 1..]}") else continue
+      expect loaded.attempt()?.case == if loaded.is_answered() { some(loaded.case) } else { none }
+      expect Set.of(loaded.attempts.map(it => it.case.number)).size == loaded.attempts.size
+    }
+  }
+}
