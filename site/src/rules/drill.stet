@@ -23,6 +23,11 @@ pub type Drill {
 }
   // Every earlier case was answered, and none was counted twice.
   claim @profile.answered <= @case.number <= @profile.answered + 1
+  // The answers that are kept are the latest ones, and a case that's answered has its own.
+  claim every at, attempt in @attempts {
+    attempt.case.number == @profile.answered - @attempts.size + at + 1
+  }
+  claim if @case.number == @profile.answered { @attempts.last()?.case == @case }
 
 pub Drill is Json
 
