@@ -1,4 +1,4 @@
-import test_tabs { BrowserTab, css, open_tab }
+import test_tabs { BrowserTab, css, open_tab, role }
 import ../pages { text_of }
 
 with test_tabs
@@ -39,4 +39,25 @@ test "another history gives other profits" {
   before = text_of(tab, "td:nth-child(3)")
   tab.click("Invent another history")
   expect text_of(tab, "td:nth-child(3)") != before
+}
+
+test "the keyboard can pick out each line, as the pointer can" {
+  tab = open_lab()
+  tab.focus(role(:region, "Results"))
+  lines = ["after_close", "final_revision", "period_end", "honest"]
+  for line in lines {
+    tab.press("tab")
+    expect tab.is_focused(css(".reading.{line}"))
+    expect tab.count(css(".line.faded")) == 3 and tab.count(css(".line.{line}.faded")) == 0
+  }
+
+  tab.focus("Invent another history")
+  expect tab.count(css(".line.faded")) == 0
+  for line in lines {
+    tab.hover(css(".reading.{line}"))
+    expect tab.count(css(".line.faded")) == 3 and tab.count(css(".line.{line}.faded")) == 0
+  }
+
+  tab.hover("Invent another history")
+  expect tab.count(css(".line.faded")) == 0
 }
