@@ -13,6 +13,9 @@ const readings: List<Habit?> = [some(:after_close), some(:final_revision), some(
 var seed = 0
 
 pub view LabScreen() {
+  // Pointing or tabbing to a row picks out its line, for anyone who can't tell the colors apart.
+  var picked: Int? = none
+
   live market = invent_market(@seed)
   live backtests = readings.map(habit => run(@market, habit))
 
@@ -34,11 +37,11 @@ pub view LabScreen() {
     <div class="lab">
       <section class="panel">
         <header><h3>"Running profit"</h3></header>
-        <ProfitChart key={@seed} backtests={@backtests}/>
+        <ProfitChart key={@seed} backtests={@backtests} picked={@picked}/>
       </section>
       <section class="panel">
         <header><h3>"After {@market.sessions.size.with_commas()} trading days"</h3></header>
-        <Results backtests={@backtests}/>
+        <Results backtests={@backtests} picked={edit @picked}/>
         <p class="moral">
           "Only the honest test could have been traded, and what it makes or loses is luck. "
           "The rest of the profit was earned with numbers that nobody had yet."
@@ -51,7 +54,7 @@ pub view LabScreen() {
 data Outcome { position: Int, peeks: Int, profit: Int }
 Outcome is fields.Fields
 
-view Results(backtests: List<Backtest>) {
+view Results(backtests: List<Backtest>, edit picked: Int?) {
   live outcomes = List.filled_by(backtests.size, position => Outcome {
     position,
     peeks: backtests[position].peeks,
@@ -69,7 +72,14 @@ view Results(backtests: List<Backtest>) {
     view cell(outcome, field) {
       backtest = backtests[outcome.position]
       match field {
-        "reading" => <span class="reading {line_name(backtest)}">
+        "reading" => <span
+          class="reading {line_name(backtest)}"
+          tabindex="0"
+          on.focus={@picked = outcome.position}
+          on.pointerenter={@picked = outcome.position}
+          on.blur={@picked = none}
+          on.pointerleave={@picked = none}
+        >
           <b>{backtest.habit?.title else "Honest"}</b>
           <small>{method(backtest.habit)}</small>
         </span>

@@ -31,5 +31,6 @@ svg { width: 100%; height: 100%; overflow: visible; animation: unroll 1.4s ease-
 }
 
 .line.honest { stroke-width: 3 }
+.line.faded { opacity: 0.15 }
 
 @keyframes unroll { from { clip-path: inset(-2% 100% -2% 0) } to { clip-path: inset(-2% 0) } }

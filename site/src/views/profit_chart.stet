@@ -20,7 +20,8 @@ pub fn line_name(backtest: Backtest) -> Literal {
   }
 }
 
-pub view ProfitChart(backtests: List<Backtest>) {
+// `picked` is the position of a backtest whose line stands out from the rest.
+pub view ProfitChart(backtests: List<Backtest>, picked: Int?) {
   live scale = profit_axis(backtests)
 
   <div class="chart" role="img" aria-label="Running profit of each backtest, over {years} years">
@@ -33,8 +34,12 @@ pub view ProfitChart(backtests: List<Backtest>) {
       <span class="year" style.left="{100 * year / years}%">"{first_year + year}"</span>
     }
     <svg viewBox="0 0 100 100" preserveAspectRatio="none">
-      for backtest in backtests key line_name(backtest) {
-        <polyline class="line {line_name(backtest)}" points={points(backtest.profits, @scale)}/>
+      for position, backtest in backtests key line_name(backtest) {
+        <polyline
+          class="line {line_name(backtest)}"
+          class.faded={picked is not none and picked != position}
+          points={points(backtest.profits, @scale)}
+        />
       }
     </svg>
   </div>
