@@ -1,5 +1,5 @@
 import ./habits { Habit }
-import ./timeline { Version }
+import ./timeline { Stage, Version }
 
 // Answers as an analyst with this habit would, or rightly if there's none.
 fn play(edit drill: Drill, habit: Habit?, cases: Int, seed: u32) {
@@ -46,6 +46,20 @@ test "a senior who takes up another way of peeking has no blind spot after the c
   }
 
   expect accused == 0
+}
+
+test "a blind spot after the close is drilled on every version" {
+  var drill = Drill(1), answers = Set<Stage?>()
+  play(edit drill, none, 8, 1)
+  play(edit drill, :after_close, 6, 2)
+  for seed in 0..30 {
+    question = drill.case.question
+    expect question.gap == :after_close
+    answers.add(question.period().known_at(question.decision))
+    play(edit drill, :after_close, 1, u32(seed))
+  }
+
+  expect answers == Set.of([none, some(:first), some(:revised)])
 }
 
 test "a mixed-in case counts toward its own gap, and not the weak one" (habit: Habit, seed: u32) {

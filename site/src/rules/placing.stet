@@ -40,7 +40,7 @@ fn somewhere_between(after: Day, before: Day, edit rng: Rng) -> Stamp {
   Stamp { day, minute: usual_minute(edit rng) }
 }
 
-// Every gap shares these times, so the time of a decision doesn't give its answer away.
+// These include the times of the gap after the close, so those don't give that gap away.
 fn usual_minute(edit rng: Rng) -> Minute {
   one_of([market_open, last_orders, market_close, market_close, evening_run], edit rng)
 }

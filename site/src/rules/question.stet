@@ -55,6 +55,11 @@ pub fn Question.offers(self, pick: Int?) -> Bool {
     }
   }
 
+  // No other value is offered.
+  claim if result and pick is some(value) {
+    @timeline.source_of(value) is some(source) and @timeline.value(source) == value
+  }
+
   @timeline.source_of(pick else return true) is not none
 }
 
