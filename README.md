@@ -17,6 +17,18 @@ are experimental. It has only been tried in Chromium.
     stet test           # runs the tests, some of them in Chromium
     stet release        # writes the site to site/dist
 
+## Questions for the owner
+
+- **Should a pick that two habits explain count as a slip?** Above the trainee's rank, the release
+  after the close may be the first or the final one. Picking it counts as "after the close", though
+  going by the period's end or the final revision leads there too. That can cost one slip, but not a
+  blind spot. The alternative is never to deal those cases, which include earnings after the close.
+- **Should a value from the wrong period cost a sign-off?** It does, and yet counts against no
+  habit, so someone who always reads the wrong row is told "No habit stands against you". It could
+  be a fifth habit, or leave runs alone.
+- **Should a sign-off need a case in which the vendor's clock matters?** It doesn't. About one in
+  three analysts who ignore that clock, and make no other mistake, are signed off after 12 cases.
+
 ## Where the spec was silent
 
 - "Before" is strict. A release stamped 16:00 is too late for a decision at 16:00.
@@ -42,7 +54,8 @@ are experimental. It has only been tried in Chromium.
    | Too much caution | the week after a release |
 
 4. The next decision goes in the gap of the habit with the most open slips. After a right answer
-   there, one case from another gap is mixed in, so that repeating an answer doesn't work.
+   there, one case from another gap is mixed in, so that repeating an answer doesn't work. While a
+   habit has just one open slip, no other habit gives the same wrong pick in its cases.
 5. Two open slips make a blind spot. Three right in a row in a gap clear its habit, and clearing all
    four gets you signed off. A value from the wrong period ends a run, but counts against no habit.
 6. A case takes one answer, and can't be skipped.
@@ -54,7 +67,8 @@ open from 09:30 to 16:00.
 ## What's proved
 
 These hold for every input, whenever the call returns. They're about the values that the page is
-given to draw, and no proof says what it draws.
+given to draw, and no proof says what it draws. The claims share a few one-line lookups with the
+code, such as a version's value and its release time, and those are only tested.
 
 **A case**
 
@@ -76,7 +90,9 @@ given to draw, and no proof says what it draws.
   vendor's clock. It's "after the close" if it came out on the decision's day. Otherwise it's
   "period's end" for a first release, and "final revision" for the rest.
 - An analyst who follows a habit, as `Habit.reads` models it, is always wrong in that habit's gap,
-  and that habit is the one named.
+  and that habit is the one named. In a trainee's case, it's the one named for any slip it leads to.
+- The headline says "from after the close" exactly when the pick is a peek, for the requested
+  period, at a release from after 16:00 on the decision's day.
 
 **Progress**
 
@@ -86,8 +102,11 @@ given to draw, and no proof says what it draws.
 - The next decision is in the gap with the most open slips, with a tie going to the latest slip. If
   that gap has just been passed, the case counts toward another. An analyst with no open slips is
   sent to a gap that isn't cleared, while there is one.
+- Following one habit, as `Habit.reads` models it, never gives another habit the second open slip
+  that makes a blind spot. It can give it a first.
 - A second answer to a case, or an answer to one that has gone, changes nothing. Nor does asking for
-  the next case before answering. The last 100 answers are kept, in order.
+  the next case before answering. The last 100 answers are kept, in order, and an answered case has
+  its own answer.
 - The page only saves by answering, moving on or starting over, and only starts over after a yes in
   a dialog. This rests on Stet's experimental model of a page. What each of the three saves is only
   tested.
@@ -100,10 +119,12 @@ given to draw, and no proof says what it draws.
 
 ## What's checked as the page runs
 
-Saved progress is checked as it's read, and gives way to a new drill if it fails. Values have to
-differ, releases have to be in order, a pick has to be on its timeline, and each decision has to
-catch its habit. That last check is wider than rule 3, since it allows any time up to 16:00 on the
-day of an evening release. The counts aren't checked against the past cases.
+Saved progress is checked as it's read. If it fails, the page says so and starts a new drill, and
+the next save keeps the old text under the key "drill.unread". Values have to differ, releases have
+to be in order, a pick has to be on its timeline, the past cases have to be numbered up to the count
+of answers, and each decision has to catch its habit. That last check is wider than rule 3, since it
+allows any time up to 16:00 on the day of an evening release. The counts of slips and of right
+answers aren't checked against the past cases.
 
 ## What's only tested
 
@@ -111,9 +132,10 @@ day of an evening release. The counts aren't checked against the past cases.
 - That the instructive cases get dealt: a release in the decision's own minute, which only seniors
   meet, a fair release from the same day, and a vendor's clock that matters. So is the variety of
   the cases, and that a senior's records are shuffled.
-- That an analyst with each habit is recognized within a few cases, and then cleared. Which gap is
-  mixed in is only tested too.
-- The calendar and the wording.
+- That a new analyst with each habit is recognized within six cases, and then cleared. Which gap is
+  mixed in is only tested too. After a sign-off the gaps come at random, so a habit that comes back
+  can take longer to find.
+- The calendar, and the rest of the wording.
 - The peeking backtests' profits, and that the idea has no edge, which is an average over 40
   histories.
 - All that the page draws and saves. In site/src/reader.tests, an analyst who has only the screen
