@@ -1,0 +1,20 @@
+// Whole drills, played by analysts who take one shortcut and make no other mistake.
+import ./shortcuts { Shortcut }
+import ./drill { Drill }
+
+// The cases after which the analyst stood signed off. Case n is left with the seed 7n − 6.
+fn signed_off_at(shortcut: Shortcut, cases: Int) -> List<Int> {
+  var drill = Drill(0), numbers = List<Int>()
+  for number in 1..=cases {
+    drill.answer(copy drill.case, shortcut.pick(drill.case.question))
+    if drill.profile.is_signed_off() { numbers.push(number) }
+    drill.advance(7 * number - 6)
+  }
+
+  numbers
+}
+
+test "a hundred cases with the same shortcut bring no sign-off" {
+  expect Shortcut.all.map(shortcut => signed_off_at(shortcut, 100).first())
+    == [none, none, none, none]
+}
