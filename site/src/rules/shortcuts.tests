@@ -6,7 +6,7 @@ pub type Shortcut = printed_times | own_minute | no_evenings | any_period
 pub fn Shortcut.pick(self, question: Question) -> Int? {
   decision = question.decision.day * 24 * 60 + question.decision.minute
   close = question.decision.day * 24 * 60 + 16 * 60
-  var best: (Int, Int)? = none
+  var used = List<(Int, Bool, Int, Int)>()
   for record in question.records() {
     stamp = question.on_vendor_clock(question.timeline.released(record))
     printed = stamp.day * 24 * 60 + stamp.minute
@@ -19,10 +19,9 @@ pub fn Shortcut.pick(self, question: Question) -> Int? {
       :any_period => released < decision
     }
 
-    // Of two records from the same minute, they take the requested period's.
-    is_newest = released > (best?.0 else 0) or (released == best?.0 and is_asked)
-    if is_used and is_newest { best = (released, question.timeline.value(record)) }
+    if is_used { used.push((released, is_asked, -record.period, question.timeline.value(record))) }
   }
 
-  best?.1
+  // Of two records from the same minute, they take the requested period's, or else the earlier's.
+  used.max()?.3
 }
