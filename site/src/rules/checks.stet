@@ -1,5 +1,6 @@
 // The checks that a sign-off needs. Each is for a shortcut that gives the right answer in most
 // cases, so that an analyst could clear every gap without giving it up.
+import json { Json }
 import ./calendar { market_close }
 import ./question { Question }
 import ./timeline { Version }
@@ -9,6 +10,26 @@ pub table Check   | title: Str {
   same_minute     | "Same minute"
   evening_release | "Evening release"
   right_period    | "Right period"
+}
+
+pub Check is Json
+
+pub type Mark = untested | passed | missed
+pub Mark is Json
+
+pub fn Check.is_tested_by(self, question: Question) -> Bool {
+  @shortcut_pick(question) != question.answer()
+}
+
+pub fn Check.is_missed_by(self, question: Question, pick: Int?) -> Bool {
+  if self == :right_period { return question.judge(pick) == :wrong_period }
+  @is_tested_by(question) and pick == @shortcut_pick(question)
+}
+
+// The mark that a pick earns, or none if it leaves the check as it was.
+pub fn Check.mark_for(self, question: Question, pick: Int?) -> Mark? {
+  if @is_missed_by(question, pick) { return :missed }
+  if @is_tested_by(question) and pick == question.answer() { :passed } else { none }
 }
 
 // What an analyst who takes this check's shortcut picks: the newest record that it lets through.

@@ -1,7 +1,8 @@
 // The whole of an analyst's progress, which is what the page saves.
 import json { Json }
+import ./checks { Check }
 import ./habits { Habit, diagnose }
-import ./invent { invent_question }
+import ./invent { invent_question, invent_test_of }
 import ./profile { Profile, Reason }
 import ./question { Question, Verdict }
 import ./rank { rank_for }
@@ -39,11 +40,16 @@ pub fn Drill.new(seed: Size) -> Drill {
 }
 
 fn deal(profile: Profile, seed: Size) -> Case {
+  number = profile.answered + 1
+  if profile.next_check(seed) is some(check) {
+    return Case { number, question: invent_test_of(check, seed), reason: :check(check) }
+  }
+
   (gap, reason) = profile.next_gap(seed)
 
   // One more slip would make a blind spot, so this case has to tell the habits apart.
   question = invent_question(gap, profile.rank(), seed, is_clear_cut: reason == :aimed(1))
-  Case { number: profile.answered + 1, question, reason }
+  Case { number, question, reason }
 }
 
 pub fn Drill.is_answered(self) -> Bool { @case.number == @profile.answered }
@@ -87,6 +93,19 @@ pub fn Drill.answer(edit self, seen: Case, pick: Int?) {
     }
   }
 
+  // A check is only passed by a right answer in a case that tests it.
+  claim every check: Check {
+    if @profile.mark(check) == :passed and (old @profile).mark(check) != :passed {
+      pick == seen.question.answer() and check.is_tested_by(seen.question)
+    }
+  }
+
+  claim every check: Check {
+    if counts {
+      @profile.mark(check) == (check.mark_for(seen.question, pick) else (old @profile).mark(check))
+    }
+  }
+
   // The last 100 answers are kept, in order.
   claim if counts {
     @attempts
@@ -96,6 +115,7 @@ pub fn Drill.answer(edit self, seen: Case, pick: Int?) {
 
   if seen != @case or @is_answered() or not seen.question.offers(pick) { return }
   @profile.record(@case.question.gap, @case.question.judge(pick))
+  @profile.mark_checks(@case.question, pick)
   @attempts.push(Attempt { case: @case, pick })
   if @attempts.size > attempts_kept { _ = @attempts.remove(0) }
 }
@@ -130,7 +150,17 @@ pub fn Drill.advance(edit self, seed: Size) {
     }
   }
 
-  claim if old @is_answered() {
+  // Once the gaps are cleared, the case tests a check that isn't passed, while there is one.
+  spec before = old @profile
+  spec is_check_due =
+    before.has_cleared_gaps() and not before.is_signed_off() and before.rank() == :senior
+  claim if old @is_answered() and is_check_due {
+    @case.reason is :check(check)
+      and @profile.mark(check) != :passed
+      and check.is_tested_by(@case.question)
+  }
+
+  claim if old @is_answered() and not is_check_due {
     (@case.question.gap, @case.reason) == @profile.next_gap(seed)
   }
 

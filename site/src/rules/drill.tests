@@ -75,6 +75,39 @@ test "a mixed-in case counts toward its own gap, and not the weak one" (habit: H
   expect drill.profile.tally(mixed_in).run == before.tally(mixed_in).run + 1
 }
 
+test "a missed check waits for its gap to be cleared, and then gets a case of its own" (seed: u32) {
+  var drill = Drill(seed)
+  play(edit drill, none, 16, seed)
+  other = Version { period: (drill.case.question.asked + 1) % 3, stage: :first }
+  drill.answer(copy drill.case, drill.case.question.timeline.value(other))
+  drill.advance(seed)
+  expect drill.profile.mark(:right_period) == :missed
+  for _ in 0..3 {
+    expect drill.case.reason == :survey
+    play(edit drill, none, 1, seed)
+  }
+
+  // Those three cases may have tested the check as well.
+  if drill.profile.mark(:right_period) == :missed {
+    expect drill.case.reason == :check(:right_period) and not drill.profile.is_signed_off()
+    play(edit drill, none, 1, seed)
+  }
+
+  expect drill.profile.is_signed_off()
+}
+
+test "a check keeps its mark after its case has left the history" {
+  var drill = Drill(1)
+  play(edit drill, none, 16, 2)
+  other = Version { period: (drill.case.question.asked + 1) % 3, stage: :first }
+  drill.answer(copy drill.case, drill.case.question.timeline.value(other))
+  drill.advance(2)
+
+  play(edit drill, :final_revision, 120, 3)
+  expect drill.attempts.all(attempt => attempt.verdict() is :slip(_))
+  expect Check.all.map(check => drill.profile.mark(check)) == [:passed, :passed, :passed, :missed]
+}
+
 test "a case takes one answer, and can't be skipped" {
   var drill = Drill(1)
   first = drill.case

@@ -110,6 +110,7 @@ pub fn why_this_case(case: Case) -> Text {
       "{placed}, since you have {slips.with_noun("slip", "slips")} of that kind to clear."
     :mixed_in => "{placed}, as a change from the gap you're working on."
     :survey => "{placed}."
+    :check(check) => "{placed}, for the {check.title} check, which you had yet to pass."
   }
 }
 

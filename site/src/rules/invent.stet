@@ -1,6 +1,7 @@
 // Invents a question from a seed.
 import random { Rng }
 import ./calendar { Day, Stamp, first_day_of, trading_day_from }
+import ./checks { Check }
 import ./habits { Habit, tells_habits_apart }
 import ./metrics { Metric }
 import ./placing { one_of, place_decision }
@@ -42,6 +43,18 @@ pub fn invent_question(gap: Habit, rank: Rank, seed: Int, is_clear_cut: Bool = f
     gap,
     rank,
     vendor_offset: if rank == :senior { one_of([-3, -3, -1, 0, 5], edit rng) } else { 0 },
+  }
+}
+
+// Draws a senior's ordinary cases until one tests the check, so that it looks like any other. The
+// rarest kind comes about once in 36 draws.
+pub fn invent_test_of(check: Check, seed: Int) -> Question {
+  claim check.is_tested_by(result) and result.is_in_gap() and result.rank == :senior
+
+  var rng = random.new(seed)
+  loop {
+    question = invent_question(one_of(Habit.all, edit rng), :senior, rng.below(1_000_000_000))
+    if check.is_tested_by(question) { return question }
   }
 }
 

@@ -115,3 +115,10 @@ test "revisions go down as well as up, so the size of a value doesn't tell its v
 
   expect 70 <= raised <= 130
 }
+
+test "a check's cases vary, so that knowing which check is left doesn't give the answer away" {
+  check = each(Check.all)
+  questions = List.filled_by(200, seed => invent_test_of(check, seed))
+  expect questions.all(question => check.is_tested_by(question))
+  expect Set.of(questions.map(it => it.period().known_at(it.decision))).size >= 3
+}

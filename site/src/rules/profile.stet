@@ -1,7 +1,8 @@
-// What the drill has learned about an analyst, and which gap it tries next.
+// What the drill has learned about an analyst, and which gap or check it tries next.
 import json { Json }
+import ./checks { Check, Mark }
 import ./habits { Habit }
-import ./question { Verdict }
+import ./question { Question, Verdict }
 import ./rank { Rank, rank_for }
 
 pub const run_to_clear = 3
@@ -33,6 +34,7 @@ pub fn Tally.standing(self) -> Standing {
 
 pub type Profile {
   tallies: [Tally; 4] = [Tally {}; 4],
+  marks: [Mark; 4] = [Mark.untested; 4],
   pub readonly answered: Size = 0,
   pub readonly right: Size = 0,
   // The gap of the latest question, if that was answered rightly.
@@ -45,12 +47,26 @@ pub fn Profile.new() -> Profile { Profile {} }
 
 pub fn Profile.tally(self, habit: Habit) -> Tally { @tallies[Int(habit)] }
 
+pub fn Profile.mark(self, check: Check) -> Mark { @marks[Int(check)] }
+
 pub fn Profile.rank(self) -> Rank { rank_for(@right) }
 
-pub fn Profile.is_signed_off(self) -> Bool {
+pub fn Profile.has_cleared_gaps(self) -> Bool {
   claim result == every habit: Habit { @tally(habit).open_slips == 0 and @tally(habit).run >= 3 }
 
   Habit.all.all(habit => @tally(habit).standing() == :cleared)
+}
+
+pub fn Profile.checks_left(self) -> List<Check> {
+  claim every check: Check { result.has(check) == (@mark(check) != :passed) }
+
+  Check.all.filter(check => @mark(check) != :passed)
+}
+
+pub fn Profile.is_signed_off(self) -> Bool {
+  claim result == (@has_cleared_gaps() and every check: Check { @mark(check) == :passed })
+
+  @has_cleared_gaps() and @checks_left().is_empty()
 }
 
 // What one answer, given in this gap, does to a profile.
@@ -97,6 +113,12 @@ pub fn Profile.record(edit self, gap: Habit, verdict: Verdict) {
   }
 }
 
+pub fn Profile.mark_checks(edit self, question: Question, pick: Int?) {
+  for check in Check.all {
+    if check.mark_for(question, pick) is some(mark) { @marks[Int(check)] = mark }
+  }
+}
+
 fn Tally.count_answer(edit self, is_right: Bool) {
   @seen += 1
   @run = if is_right { @run + 1 } else { 0 }
@@ -133,9 +155,17 @@ fn Profile.worst_of(self, habits: [Habit]) -> Habit? {
 }
 
 // A gap is `aimed` at because of open slips, `mixed_in` for variety, or part of a `survey` of an
-// analyst who has none.
-pub type Reason = aimed(slips: Size) | mixed_in | survey
+// analyst who has none. Once the gaps are cleared, a case is dealt for a `check` instead.
+pub type Reason = aimed(slips: Size) | mixed_in | survey | check(Check)
 pub Reason is Json
+
+// The checks wait until every gap is cleared. Some are only tested by a senior's cases, but
+// clearing the gaps takes 12 right answers, so the rank holds nobody back unless a save is edited.
+pub fn Profile.next_check(self, roll: Size) -> Check? {
+  left = @checks_left()
+  if left.is_empty() or not @has_cleared_gaps() or @rank() != :senior { return none }
+  left[roll % left.size]
+}
 
 // After a right answer in the worst gap, one other gap is mixed in. Otherwise an analyst could
 // clear a habit by giving the same answer three times without reading.
@@ -148,10 +178,11 @@ pub fn Profile.next_gap(self, roll: Size) -> (Habit, Reason) {
     :aimed(slips) => slips > 0 and slips == @tally(result.0).open_slips
     :mixed_in => @worst_habit() is not none and @tally(result.0).open_slips == 0
     :survey => @worst_habit() is none
+    :check(_) => false
   }
 
   // An analyst with no slips is never kept from signing off by being sent to a cleared gap.
-  claim if @worst_habit() is none and not @is_signed_off() { @tally(result.0).run < 3 }
+  claim if @worst_habit() is none and not @has_cleared_gaps() { @tally(result.0).run < 3 }
 
   worst = @worst_habit() else return (@least_practiced(Habit.all, roll), :survey)
   if @just_passed != worst { return @aim_at(worst) }

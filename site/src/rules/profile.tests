@@ -42,16 +42,17 @@ test "one other gap is mixed in after a right answer, and then the drill comes b
   expect after([peek, pass, (gap, :right)]).next_gap(roll) == (:after_close, :aimed(1))
 }
 
-test "a faultless analyst sees each gap three times, and is then signed off" (roll: Size) {
+test "a faultless analyst sees each gap three times, and has then cleared them" (roll: Size) {
   var profile = Profile()
   for answered in 0..12 {
-    expect not profile.is_signed_off()
+    expect not profile.has_cleared_gaps()
     (gap, reason) = profile.next_gap(roll)
     expect profile.tally(gap).seen == answered / 4 and reason == :survey
     profile.record(gap, :right)
   }
 
-  expect profile.is_signed_off() and profile.rank() == :senior
+  expect profile.has_cleared_gaps() and profile.rank() == :senior
+  expect not profile.is_signed_off()
 }
 
 test "gaps that are equally practiced come in no fixed order" {

@@ -54,6 +54,31 @@ pub fn close_call() -> Question {
   }
 }
 
+// Q1's revision to $1.31 and the decision are both on 30 May, each at an hour and a minute.
+pub fn revision_day(revised: (Int, Int), decided: (Int, Int), vendor_offset: Int = 0) -> Question {
+  first = Period {
+    ..first_quarter(),
+    first: at("2019-04-25", 7, 0),
+    revised: at("2019-05-30", revised.0, revised.1),
+    final: at("2019-07-16", 8, 30),
+  }
+
+  second = Period { ..second_quarter(), first: at("2019-08-01", 7, 0) }
+  Question {
+    ..close_call(),
+    timeline: Timeline([first, second], [142, 131, 136, 150, 156, 161]),
+    decision: at("2019-05-30", decided.0, decided.1),
+    gap: if revised < decided { :overcaution } else { :after_close },
+    vendor_offset,
+  }
+}
+
+// Q2 isn't out until 1 August, so the newest record is Q1's final revision, $1.36.
+pub fn only_the_last_quarter() -> Question {
+  decision = at("2019-07-22", 9, 30)
+  Question { ..revision_day((16, 5), (16, 0)), asked: 1, decision, gap: :period_end }
+}
+
 // Q2 has ended, and its first release is 13 days away.
 pub fn still_waiting() -> Question {
   Question { ..close_call(), asked: 1, decision: at("2019-07-10", 16, 0), gap: :period_end }

@@ -19,7 +19,9 @@ pub fn Shortcut.pick(self, question: Question) -> Int? {
       :any_period => released < decision
     }
 
-    if is_used { used.push((released, is_asked, -record.period, question.timeline.value(record))) }
+    if is_used {
+      used.push((released, is_asked, -record.period, question.timeline.value(record)))
+    }
   }
 
   // Of two records from the same minute, they take the requested period's, or else the earlier's.

@@ -8,6 +8,8 @@ pub fn play_with_shortcut(check: Check, first_seed: Size, seeds: [Size]) -> Dril
 
   var drill = Drill(first_seed)
   for seed in seeds {
+    invariant drill.profile.mark(check) != :passed
+
     drill.answer(copy drill.case, check.shortcut_pick(drill.case.question))
     drill.advance(seed)
   }

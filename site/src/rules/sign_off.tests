@@ -1,12 +1,14 @@
-// Whole drills, played by analysts who take one shortcut and make no other mistake.
+// Whole drills, played by analysts who take one shortcut or none, and make no other mistake.
 import random
 import ./shortcuts { Shortcut }
 
 // The cases after which the analyst stood signed off. Case n is left with the seed 7n − 6.
-fn signed_off_at(shortcut: Shortcut, cases: Int) -> List<Int> {
+fn signed_off_at(shortcut: Shortcut?, cases: Int) -> List<Int> {
   var drill = Drill(0), numbers = List<Int>()
   for number in 1..=cases {
-    drill.answer(copy drill.case, shortcut.pick(drill.case.question))
+    question = drill.case.question
+    pick = if shortcut is some(taken) { taken.pick(question) } else { question.answer() }
+    drill.answer(copy drill.case, pick)
     if drill.profile.is_signed_off() { numbers.push(number) }
     drill.advance(7 * number - 6)
   }
@@ -29,4 +31,25 @@ test "no seeds bring a sign-off to an analyst who takes a shortcut" (
     expect not drill.profile.is_signed_off()
     drill.advance(rng.below(1_000_000_000))
   }
+}
+
+test "an analyst who's always right is signed off at a case from 12 to 16, and stays so" {
+  numbers = signed_off_at(none, 100)
+  expect 12 <= numbers[0] <= 16 and numbers.size == 101 - numbers[0]
+}
+
+test "after twelve right answers, each case catches a shortcut that none has caught yet" (
+  seed: u32,
+) {
+  var drill = Drill(seed), rng = random.new(seed), uncaught = List<Shortcut>()
+  uncaught.extend(Shortcut.all)
+  while not drill.profile.is_signed_off() {
+    (case, before) = (copy drill.case, uncaught.size)
+    uncaught.retain(shortcut => shortcut.pick(case.question) == case.question.answer())
+    expect case.number <= 12 or uncaught.size < before
+    drill.answer(case, case.question.answer())
+    drill.advance(rng.below(1_000_000_000))
+  }
+
+  expect uncaught.is_empty() and 12 <= drill.profile.answered <= 16
 }

@@ -25,10 +25,10 @@ test "a habit that's repeated becomes a blind spot, and a run of three clears it
   expect tab.texts(css(".run"))[1] == "Cleared"
 }
 
-test "twelve right answers bring two promotions and a sign-off" {
+test "right answers bring two promotions, and a sign-off once the last check is passed" {
   tab = open_on(close_call())
   var milestones = List<Text>()
-  for number in 1..=12 {
+  for number in 1..=13 {
     expect tab.count(css(".records tbody tr")) == if number <= 4 { 6 } else { 9 }
     answer_rightly(tab)
     for title in tab.texts(css(".milestone b")) { milestones.push("{number}: {title}") }
@@ -39,7 +39,7 @@ test "twelve right answers bring two promotions and a sign-off" {
     tab.click("Next case")
   }
 
-  expect milestones == ["4: Promoted: Analyst.", "8: Promoted: Senior analyst.", "12: Signed off."]
+  expect milestones == ["4: Promoted: Analyst.", "8: Promoted: Senior analyst.", "13: Signed off."]
   expect text_of(tab, ".run") == "Cleared | Cleared | Cleared | Cleared"
 }
 
@@ -53,14 +53,16 @@ fn signs_of_sign_off(tab: BrowserTab) -> List<Bool> {
   [milestone, goal, report]
 }
 
-test "a wrong period ends a run and the sign-off, until three more are right in that gap" {
-  tab = resume(faultless_drill(11))
+test "a wrong period ends a run and the sign-off, until that gap and its check are made good" {
+  tab = resume(faultless_drill(15))
   answer_rightly(tab)
   expect signs_of_sign_off(tab) == [true, true, true]
 
   tab.click("Next case")
   pick_another_period(tab)
   expect tab.texts(css(".run")).sorted() == ["Cleared", "Cleared", "Cleared", "Under way"]
+
+  // One of these three cases also tests the right period.
   for _ in 0..3 {
     expect signs_of_sign_off(tab) == [false, false, false]
     tab.click("Next case")
