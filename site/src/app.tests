@@ -2,7 +2,10 @@ import test_tabs { css, open_tab }
 import ./pages { open_on, pick_final_revision, text_of }
 import ./rules/invent { invent_question }
 import ./rules/question { Question }
-import ./rules/samples { at, close_call, first_quarter, revised_at_the_close, still_waiting }
+import ./rules/samples {
+  at, close_call, first_quarter, only_the_last_quarter, revised_at_the_close, revision_day,
+  still_waiting,
+}
 import ./rules/timeline { Period, Timeline }
 
 with test_tabs
@@ -57,6 +60,29 @@ test "a release in the decision's own minute is too late, and the verdict says w
   expect text_of(tab, ".choice.answer") == "$1.42" and tab.is_visible("Look-ahead")
   expect tab.texts(css(".verdict p"))[0]
     .ends_with("at 16:00, in the very minute of your decision, which isn't before it.")
+}
+
+test "a verdict names each check that the pick misses, and says what to do instead" {
+  clock = "That pick misses the Vendor's clock check. Move the printed times to the exchange's "
+    + "clock before you compare them with the decision."
+  minute = "That pick misses the Same minute check. Leave out a release from the decision's own "
+    + "minute, and use only what came before it."
+  evening = "That pick misses the Evening release check. Use a release from 16:00 or later "
+    + "whenever the decision comes after it, even that evening."
+  period = "That pick misses the Right period check. Keep to the requested period's records, even "
+    + "when another period has a newer one."
+  (question, pick, said) = each(
+    (revision_day((16, 5), (16, 0), vendor_offset: -3), "$1.31", "{clock}"),
+    (revision_day((16, 5), (16, 0), vendor_offset: -3), "$1.36", Text()),
+    (revision_day((16, 0), (16, 0)), "$1.31", "{minute}"),
+    (revision_day((16, 0), (16, 0)), "$1.42", Text()),
+    (revision_day((16, 0), (16, 0), vendor_offset: -3), "$1.31", "{clock} | {minute}"),
+    (revision_day((16, 30), (18, 0)), "$1.42", "{evening}"),
+    (only_the_last_quarter(), "$1.36", "{period}"),
+  )
+  tab = open_on(question)
+  tab.click(pick)
+  expect text_of(tab, ".missed-check") == said
 }
 
 test "a slip is traced to its source, and the next case is put in the same gap" {

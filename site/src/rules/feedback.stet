@@ -1,5 +1,6 @@
 // What the drill says about an answer. Times are on the exchange's clock unless it says otherwise.
 import ./calendar { Stamp, clock_time, market_close, market_open, time_between }
+import ./checks { Check }
 import ./drill { Attempt, Case }
 import ./habits { Habit }
 import ./metrics { period_name }
@@ -100,6 +101,13 @@ pub table advice(habit: Habit) -> Str {
   :final_revision => "A database shows today's corrected number. Use the one that was out at the time."
   :after_close    => "The same date isn't enough. Compare the times, and on the same clock."
   :overcaution    => "A number is fair to use as soon as it's out. Ignoring it tests a slower strategy than yours."
+}
+
+pub table check_advice(check: Check) -> Str {
+  :vendor_clock    => "Move the printed times to the exchange's clock before you compare them with the decision."
+  :same_minute     => "Leave out a release from the decision's own minute, and use only what came before it."
+  :evening_release => "Use a release from 16:00 or later whenever the decision comes after it, even that evening."
+  :right_period    => "Keep to the requested period's records, even when another period has a newer one."
 }
 
 // This is only shown afterward, since it would give the answer away.

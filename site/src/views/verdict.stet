@@ -1,5 +1,5 @@
 import ../rules/drill { Attempt }
-import ../rules/feedback { advice, headline, right_answer, source_of_mistake, why_this_case }
+import ../rules/feedback { advice, check_advice, headline, right_answer, source_of_mistake, why_this_case }
 import ../rules/question { Verdict }
 
 // The children are the card's buttons.
@@ -15,6 +15,11 @@ pub view VerdictCard(attempt: Attempt, children: view()) {
       if source_of_mistake(attempt) is some(source) { <p>{source}</p> }
       <p>{right_answer(attempt.case.question)}</p>
       if verdict is :slip(habit) { <p class="advice">{advice(habit)}</p> }
+      for check in attempt.missed_checks() {
+        <p class="missed-check">
+          <b>"That pick misses the {check.title} check. "</b> {check_advice(check)}
+        </p>
+      }
     </div>
     <footer>
       <small>{why_this_case(attempt.case)}</small>
