@@ -1,9 +1,11 @@
-// What the drill says about an answer. Times are on the exchange's clock unless it says otherwise.
+// What the drill says about an answer, and about what's left to do. Times are on the exchange's
+// clock unless it says otherwise.
 import ./calendar { Stamp, clock_time, market_close, market_open, time_between }
 import ./checks { Check }
 import ./drill { Attempt, Case }
 import ./habits { Habit }
 import ./metrics { period_name }
+import ./profile { Profile, run_to_clear }
 import ./question { Question }
 import ./timeline { Stage, Version }
 
@@ -119,6 +121,30 @@ pub fn why_this_case(case: Case) -> Text {
     :mixed_in => "{placed}, as a change from the gap you're working on."
     :survey => "{placed}."
     :check(check) => "{placed}, for the {check.title} check, which you had yet to pass."
+  }
+}
+
+pub fn what_is_left(profile: Profile) -> Text {
+  if profile.is_signed_off() { return "Every gap is cleared, and every check is passed." }
+
+  var steps = List<Text>()
+  gaps = profile.gaps_left().map(habit => habit.title)
+  if not gaps.is_empty() {
+    steps.push("get {run_to_clear} in a row right in {some_of_four(gaps, "gap")}")
+  }
+
+  checks = profile.checks_left().map(check => check.title)
+  if not checks.is_empty() { steps.push("pass {some_of_four(checks, "check")}") }
+  "What's left for a sign-off: {steps.join(", and ")}."
+}
+
+// As in "the Same minute and Right period checks".
+pub fn some_of_four(titles: [Str], noun: Str) -> Text {
+  match titles {
+    [only] => "the {only} {noun}"
+    [first, second] => "the {first} and {second} {noun}s"
+    [first, second, third] => "the {first}, {second} and {third} {noun}s"
+    else => "all four {noun}s"
   }
 }
 

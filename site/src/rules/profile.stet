@@ -54,7 +54,13 @@ pub fn Profile.rank(self) -> Rank { rank_for(@right) }
 pub fn Profile.has_cleared_gaps(self) -> Bool {
   claim result == every habit: Habit { @tally(habit).open_slips == 0 and @tally(habit).run >= 3 }
 
-  Habit.all.all(habit => @tally(habit).standing() == :cleared)
+  @gaps_left().is_empty()
+}
+
+pub fn Profile.gaps_left(self) -> List<Habit> {
+  claim every habit: Habit { result.has(habit) == (@tally(habit).standing() != :cleared) }
+
+  Habit.all.filter(habit => @tally(habit).standing() != :cleared)
 }
 
 pub fn Profile.checks_left(self) -> List<Check> {

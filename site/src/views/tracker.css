@@ -7,6 +7,8 @@ ul {
   list-style: none;
 }
 
+ul + ul { margin-top: 0.6rem }
+
 li {
   display: grid;
   gap: 0.1rem;
@@ -16,11 +18,11 @@ li {
   font-size: 0.88rem;
 }
 
-li:has(.blind_spot, .slipped) { border-color: var(--leak) }
-li:has(.cleared) { border-color: var(--known) }
+li:has(.blind_spot, .slipped, .missed) { border-color: var(--leak) }
+li:has(.cleared, .passed) { border-color: var(--known) }
 .tracker > p { margin-top: 0.6rem; color: var(--muted-foreground); font-size: 0.85rem }
 
-.run {
+.run, .check-mark {
   display: flex;
   align-items: center;
   gap: 0.45rem;
@@ -29,8 +31,8 @@ li:has(.cleared) { border-color: var(--known) }
   white-space: nowrap;
 }
 
-.run.slipped, .run.blind_spot { color: var(--leak); font-weight: 600 }
-.run.cleared { color: var(--known); font-weight: 600 }
+.run.slipped, .run.blind_spot, .check-mark.missed { color: var(--leak); font-weight: 600 }
+.run.cleared, .check-mark.passed { color: var(--known); font-weight: 600 }
 
 .pips { display: flex; gap: 3px }
 .pips span { width: 0.65rem; height: 0.65rem; border: 1.5px solid; border-radius: 50% }

@@ -1,14 +1,21 @@
-// How far an analyst has come: their rank, and their run in each gap.
+// How far an analyst has come: their rank, their run in each gap, and their mark in each check.
 import icons { Icon }
+import ../rules/checks { Check, Mark }
+import ../rules/feedback { what_is_left }
 import ../rules/habits { Habit }
 import ../rules/profile { Profile, Standing, Tally, run_to_clear }
 import ../rules/question { Question }
 
 pub view Tracker(profile: Profile) {
   <section class="tracker" aria-label="Progress">
-    <ul>
+    <ul aria-label="Gaps">
       for habit in Habit.all {
         <li><b>{habit.title}</b> <Run tally={profile.tally(habit)}/></li>
+      }
+    </ul>
+    <ul aria-label="Checks">
+      for check in Check.all {
+        <li><b>{check.title}</b> <CheckMark mark={profile.mark(check)}/></li>
       }
     </ul>
     <p>{next_goal(profile)}</p>
@@ -16,8 +23,8 @@ pub view Tracker(profile: Profile) {
 }
 
 fn next_goal(profile: Profile) -> Text {
-  if profile.is_signed_off() { return "Every gap is cleared. One slip will open it again." }
-  goal = "Get {run_to_clear} in a row right in each gap to be signed off."
+  goal = what_is_left(profile)
+  if profile.is_signed_off() { return "{goal} One slip will open a gap again." }
   next = profile.rank().next() else return goal
   needed = (next.right_needed - profile.right).with_noun("right answer", "right answers")
   "{goal} {next.title} is {needed} away."
@@ -42,6 +49,16 @@ table standing_label(standing: Standing) -> Str {
   :cleared    => "Cleared"
 }
 
+pub view CheckMark(mark: Mark) {
+  <span class="check-mark {mark.name}">
+    match mark {
+      :untested => { <Icon name={icons.square}/> "Untested" }
+      :passed => { <Icon name={icons.square_check}/> "Passed" }
+      :missed => { <Icon name={icons.square_x}/> "Missed" }
+    }
+  </span>
+}
+
 // Says so if the answer that was just given to `question` earned something.
 pub view Milestone(profile: Profile, question: Question) {
   if profile.rank() != question.rank {
@@ -53,7 +70,8 @@ pub view Milestone(profile: Profile, question: Question) {
     <p class="milestone">
       <Icon name={icons.award}/>
       <span>
-        <b>"Signed off. "</b> "You've cleared all four gaps. Carry on for as long as you like."
+        <b>"Signed off. "</b>
+        "You've cleared all four gaps and passed all four checks. Carry on for as long as you like."
       </span>
     </p>
   }

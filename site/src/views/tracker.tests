@@ -1,9 +1,9 @@
 import test_tabs { BrowserTab, css }
 import ../pages {
   answer_rightly, faultless_drill, open_on, pick_another_period, pick_final_revision, resume,
-  text_of,
+  saved_drill, text_of,
 }
-import ../rules/samples { close_call }
+import ../rules/samples { close_call, only_the_last_quarter, revision_day }
 
 with test_tabs
 
@@ -43,10 +43,58 @@ test "right answers bring two promotions, and a sign-off once the last check is 
   expect text_of(tab, ".run") == "Cleared | Cleared | Cleared | Cleared"
 }
 
+test "the tracker marks the checks that a pick passes or misses, and no others" {
+  behind = revision_day((16, 5), (16, 0), vendor_offset: -3)
+  tied_behind = revision_day((16, 0), (16, 0), vendor_offset: -3)
+  (question, pick, marks) = each(
+    (behind, "$1.42", "Passed | Untested | Untested | Untested"),
+    (behind, "$1.31", "Missed | Untested | Untested | Untested"),
+    (behind, "$1.36", "Untested | Untested | Untested | Untested"),
+    (revision_day((16, 0), (16, 0)), "$1.42", "Untested | Passed | Untested | Untested"),
+    (tied_behind, "$1.31", "Missed | Missed | Untested | Untested"),
+    (revision_day((16, 30), (18, 0)), "$1.31", "Untested | Untested | Passed | Untested"),
+    (only_the_last_quarter(), "$1.36", "Untested | Untested | Untested | Missed"),
+  )
+  tab = open_on(question)
+  expect text_of(tab, "[aria-label=Checks] li")
+    == "Vendor's clock Untested | Same minute Untested | Evening release Untested | Right period Untested"
+  tab.click(pick)
+  expect text_of(tab, ".check-mark") == marks
+}
+
+test "the last check is said to be left, gets the next case, and brings a sign-off that lasts" {
+  tab = resume(faultless_drill(11))
+  answer_rightly(tab)
+  expect text_of(tab, ".run") == "Cleared | Cleared | Cleared | Cleared"
+  expect text_of(tab, ".check-mark") == "Passed | Untested | Passed | Passed"
+  expect text_of(tab, ".tracker > p") == "What's left for a sign-off: pass the Same minute check."
+  expect signs_of_sign_off(tab) == [false, false, false]
+
+  tab.click("Next case")
+  question = saved_drill(tab).case.question
+  period = question.period()
+  expect [period.first, period.revised, period.final].has(question.decision)
+
+  // Why it was dealt would give the answer away.
+  why = "for the Same minute check, which you had yet to pass."
+  expect not tab.screen().contains(why)
+  answer_rightly(tab)
+  expect tab.screen().contains(why)
+  expect tab.texts(css(".verdict small"))
+    == ["This decision was placed near the close, too early for that day's release, {why}"]
+  expect saved_drill(tab).profile.tally(:after_close).run == 4
+  expect signs_of_sign_off(tab) == [true, true, true]
+
+  tab.reload()
+  expect signs_of_sign_off(tab) == [true, true, true]
+  expect text_of(tab, ".check-mark") == "Passed | Passed | Passed | Passed"
+}
+
 // The verdict, the tracker and the report each say so in their own words.
 fn signs_of_sign_off(tab: BrowserTab) -> List<Bool> {
   milestone = text_of(tab, ".milestone b") == "Signed off."
-  goal = text_of(tab, ".tracker > p").starts_with("Every gap is cleared.")
+  goal =
+    text_of(tab, ".tracker > p").starts_with("Every gap is cleared, and every check is passed.")
   tab.click("Your habits")
   report = text_of(tab, "h2") == "You're signed off."
   tab.click("Drill")
