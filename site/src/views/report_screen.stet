@@ -1,12 +1,13 @@
 // What the drill has recognized in an analyst's answers.
 import widgets/dialog
-import ../rules/feedback { advice }
+import ../rules/checks { Check, Mark }
+import ../rules/feedback { advice, check_advice, some_of_four, what_is_left }
 import ../rules/habits { Habit }
 import ../rules/profile { Profile, Tally }
 import ../session
 import ./gap_sketch { GapSketch }
 import ./history { History }
-import ./tracker { Run }
+import ./tracker { CheckMark, Run }
 
 pub view ReportScreen(on.drill) {
   live profile = session.drill.profile
@@ -39,8 +40,10 @@ pub view ReportScreen(on.drill) {
         <button class="primary" on.click={on.drill()}>"Go to the drill"</button>
       </div>
     </header>
-    <div class="habits">
+    if not @profile.is_signed_off() { <p class="left">{what_is_left(@profile)}</p> }
+    <div class="cards">
       for habit in Habit.all { <HabitCard habit={habit} tally={@profile.tally(habit)}/> }
+      for check in Check.all { <CheckCard check={check} mark={@profile.mark(check)}/> }
     </div>
     <History attempts={session.drill.attempts}/>
   </div>
@@ -57,16 +60,11 @@ fn summary(profile: Profile) -> (Text, Text) {
   if profile.is_signed_off() {
     return (
       "You're signed off.",
-      "You've cleared all four gaps, so your backtests can be believed.",
+      "You've cleared all four gaps and passed all four checks, so your backtests can be believed.",
     )
   }
 
-  worst = profile.worst_habit()
-    else return (
-      "No habit stands against you.",
-      "The drill will go on trying all four gaps until you've cleared them.",
-    )
-
+  worst = profile.worst_habit() else return summary_without_slips(profile)
   title = if profile.tally(worst).standing() == :blind_spot {
     "Your blind spot"
   } else {
@@ -79,6 +77,24 @@ fn summary(profile: Profile) -> (Text, Text) {
   )
 }
 
+fn summary_without_slips(profile: Profile) -> (Text, Text) {
+  missed = Check.all.filter(check => profile.mark(check) == :missed)
+  if not missed.is_empty() {
+    return (
+      "You missed {some_of_four(missed.map(check => check.title), "check")}.",
+      missed.map(check_advice).join(" "),
+    )
+  }
+
+  plan = if profile.has_cleared_gaps() {
+    "You've cleared all four gaps, but a sign-off needs all four checks too."
+  } else {
+    "The drill will go on trying all four gaps until you've cleared them."
+  }
+
+  ("No habit stands against you.", plan)
+}
+
 view HabitCard(habit: Habit, tally: Tally) {
   <section class="habit panel" class.open={tally.open_slips > 0}>
     <header><h3>{habit.title}</h3> <Run tally={tally}/></header>
@@ -88,5 +104,12 @@ view HabitCard(habit: Habit, tally: Tally) {
       <div><dt>"Slips"</dt><dd>"{tally.slips}"</dd></div>
       <div><dt>"Right in this gap"</dt><dd>"{tally.passed} of {tally.seen}"</dd></div>
     </dl>
+  </section>
+}
+
+view CheckCard(check: Check, mark: Mark) {
+  <section class="check panel" class.open={mark == :missed}>
+    <header><h3>"{check.title} check"</h3> <CheckMark mark={mark}/></header>
+    <p>{check_advice(check)}</p>
   </section>
 }

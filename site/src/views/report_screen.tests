@@ -1,6 +1,9 @@
+import json
 import test_tabs { css, open_tab }
-import ../pages { answer_rightly, open_on, pick_final_revision, saved_drill, text_of }
-import ../rules/samples { close_call }
+import ../pages {
+  answer_rightly, faultless_drill, open_on, pick_final_revision, resume, saved_drill, text_of,
+}
+import ../rules/samples { close_call, only_the_last_quarter, revision_day }
 
 with test_tabs
 
@@ -67,6 +70,66 @@ test "a slip that's made again after clearing isn't said to have been made just 
   expect text_of(tab, ".verdict small").ends_with("since you have 1 slip of that kind to clear.")
   tab.click("Your habits")
   expect tab.texts(css(".habit:nth-child(2) dd"))[0] == "2"
+}
+
+test "another period's value ends a run and adds no slip, and the report leads with its check" {
+  tab = open_on(only_the_last_quarter())
+  text = json.encode(saved_drill(tab))
+  tab.store(
+    :local,
+    "drill",
+    text.replace(`[{"seen":0,"passed":0,"run":0`, `[{"seen":2,"passed":2,"run":2`),
+  )
+  expect tab.count(css(".filled")) == 2
+  tab.click("$1.36")
+  tab.click("Your habits")
+  expect tab.count(css(".filled")) == 0
+  expect text_of(tab, ".habit dd") == "0 | 2 of 3 | 0 | 0 of 0 | 0 | 0 of 0 | 0 | 0 of 0"
+  expect tab.texts(css("hgroup > *"))[1..] == [
+    "You missed the Right period check.",
+    "Keep to the requested period's records, even when another period has a newer one.",
+  ]
+  expect tab.texts(css(".check header")) == [
+    "Vendor's clock check Untested",
+    "Same minute check Untested",
+    "Evening release check Untested",
+    "Right period check Missed",
+  ]
+}
+
+test "an open slip leads the report, and the checks that it missed lead once it's cleared" {
+  tab = open_on(revision_day((16, 0), (16, 0), vendor_offset: -3))
+  tab.click("$1.31")
+  tab.click("Your habits")
+  expect text_of(tab, "h2") == "One slip to watch: after the close."
+  expect text_of(tab, ".left").ends_with("in all four gaps, and pass all four checks.")
+
+  tab.click("Drill")
+  for _ in 0..5 {
+    tab.click("Next case")
+    answer_rightly(tab)
+  }
+
+  tab.click("Your habits")
+  expect text_of(tab, "h2") == "You missed the Vendor's clock and Same minute checks."
+}
+
+test "with every gap cleared, the report says which check is left" {
+  tab = resume(faultless_drill(12))
+  tab.click("Your habits")
+  expect tab.texts(css("hgroup > *"))[1..] == [
+    "No habit stands against you.",
+    "You've cleared all four gaps, but a sign-off needs all four checks too.",
+  ]
+  expect text_of(tab, ".left") == "What's left for a sign-off: pass the Same minute check."
+  expect text_of(tab, ".check-mark") == "Passed | Untested | Passed | Passed"
+}
+
+test "starting over erases the checks" {
+  tab = resume(faultless_drill(16))
+  expect text_of(tab, ".check-mark") == "Passed | Passed | Passed | Passed"
+  for label in ["Your habits", "Start over", "Erase"] { tab.click(label) }
+  expect text_of(tab, ".check-mark") == "Untested | Untested | Untested | Untested"
 }
 
 test "starting over asks first, and then erases everything" {
