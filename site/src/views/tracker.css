@@ -1,3 +1,6 @@
+h3 { margin-bottom: 0.25rem; font-family: inherit }
+ul + h3 { margin-top: 0.75rem }
+
 ul {
   display: grid;
   grid-template-columns: repeat(4, 1fr);
@@ -6,8 +9,6 @@ ul {
   padding: 0;
   list-style: none;
 }
-
-ul + ul { margin-top: 0.6rem }
 
 li {
   display: grid;

@@ -8,12 +8,14 @@ import ../rules/question { Question }
 
 pub view Tracker(profile: Profile) {
   <section class="tracker" aria-label="Progress">
-    <ul aria-label="Gaps">
+    <h3 class="eyebrow">"Gaps"</h3>
+    <ul>
       for habit in Habit.all {
         <li><b>{habit.title}</b> <Run tally={profile.tally(habit)}/></li>
       }
     </ul>
-    <ul aria-label="Checks">
+    <h3 class="eyebrow">"Checks"</h3>
+    <ul class="checks">
       for check in Check.all {
         <li><b>{check.title}</b> <CheckMark mark={profile.mark(check)}/></li>
       }

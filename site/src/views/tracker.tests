@@ -56,7 +56,7 @@ test "the tracker marks the checks that a pick passes or misses, and no others" 
     (only_the_last_quarter(), "$1.36", "Untested | Untested | Untested | Missed"),
   )
   tab = open_on(question)
-  expect text_of(tab, "[aria-label=Checks] li")
+  expect text_of(tab, ".checks li")
     == "Vendor's clock Untested | Same minute Untested | Evening release Untested | Right period Untested"
   tab.click(pick)
   expect text_of(tab, ".check-mark") == marks
