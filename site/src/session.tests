@@ -1,7 +1,7 @@
 // Saving, mostly by two tabs that act on one case, each before it has heard from the other.
 import json
 import test_tabs { BrowserTab, css, open_tab }
-import ./pages { open_on, pick_final_revision, resume, saved_drill, text_of }
+import ./pages { answer_rightly, open_on, pick_final_revision, resume, saved_drill, text_of }
 import ./rules/samples { close_call, day }
 
 with test_tabs
@@ -115,6 +115,34 @@ test "each fresh start has a first case of its own" {
   }
 
   expect timelines.size == 3
+}
+
+// The page wrote this before it had checks: 12 right answers, a sign-off, and case 12 on the
+// screen.
+const save_without_checks: Str = embed "save_without_checks.json"
+
+test "a sign-off from before the checks opens intact, and is four right answers away at most" {
+  tab = open_tab("/")
+  tab.store(:local, "drill", save_without_checks)
+  tab.reload()
+  expect tab.count(css(".alert, .milestone")) == 0
+  expect text_of(tab, ".prompt hgroup p").starts_with("Case 12 ") and tab.is_visible("Clean")
+  expect text_of(tab, ".run") == "Cleared | Cleared | Cleared | Cleared"
+  expect text_of(tab, ".check-mark") == "Untested | Untested | Untested | Untested"
+  expect text_of(tab, ".tracker > p") == "What's left for a sign-off: pass all four checks."
+
+  tab.click("Your habits")
+  expect tab.texts(css("hgroup > *"))[..2]
+    == ["Senior analyst · 12 of 12 right", "No habit stands against you."]
+  expect tab.texts(css(".history td:first-child")) == List.filled_by(12, row => "{12 - row}")
+
+  tab.click("Drill")
+  for _ in 0..4 {
+    tab.click("Next case")
+    answer_rightly(tab)
+  }
+
+  expect text_of(tab, ".milestone b") == "Signed off."
 }
 
 test "a saved case that breaks a rule is never shown" {

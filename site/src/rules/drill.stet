@@ -19,7 +19,9 @@ pub fn Attempt.verdict(self) -> Verdict { @case.question.judge(@pick) }
 
 pub fn Attempt.missed_checks(self) -> List<Check> {
   // The checks that a verdict names are the ones that were marked.
-  claim every check: Check { result.has(check) == (check.mark_for(@case.question, @pick) == :missed) }
+  claim every check: Check {
+    result.has(check) == (check.mark_for(@case.question, @pick) == :missed)
+  }
 
   Check.all.filter(check => check.is_missed_by(@case.question, @pick))
 }

@@ -108,6 +108,14 @@ test "a check keeps its mark after its case has left the history" {
   expect Check.all.map(check => drill.profile.mark(check)) == [:passed, :passed, :passed, :missed]
 }
 
+test "a save that's edited to clear the gaps keeps its rank, and is still signed off in the end" {
+  var drill = json.decode<Drill>(json.encode(Drill(1)).replace(`"run":0`, `"run":3`))
+  play(edit drill, none, 1, 2)
+  expect drill.profile.has_cleared_gaps() and drill.case.question.rank == :trainee
+  play(edit drill, none, 11, 3)
+  expect drill.profile.is_signed_off()
+}
+
 test "a case takes one answer, and can't be skipped" {
   var drill = Drill(1)
   first = drill.case
