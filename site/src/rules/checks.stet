@@ -3,7 +3,7 @@
 import json { Json }
 import ./calendar { market_close }
 import ./question { Question }
-import ./timeline { Version }
+import ./timeline { Stage, Version }
 
 pub table Check   | title: Str {
   vendor_clock    | "Vendor's clock"
@@ -18,6 +18,36 @@ pub type Mark = untested | passed | missed
 pub Mark is Json
 
 pub fn Check.is_tested_by(self, question: Question) -> Bool {
+  // Other claims rest on this function, so these hold it to README.md's table, in plain numbers.
+  spec period = question.period()
+  spec decision = question.decision
+  claim if self == :vendor_clock {
+    result == any stage: Stage {
+      printed = period.released(stage).in_minutes() + 60 * question.vendor_offset
+      (printed < decision.in_minutes()) != period.released(stage).is_before(decision)
+    }
+  }
+
+  claim if self == :same_minute {
+    result == any stage: Stage { period.released(stage) == decision }
+  }
+
+  claim if self == :evening_release {
+    result == any stage: Stage {
+      period.released(stage).day == decision.day
+        and 16 * 60 <= period.released(stage).minute < decision.minute
+    }
+  }
+
+  claim if self == :right_period {
+    result == any other in question.timeline.periods {
+      other.known_at(decision) is some(newest) and match period.known_at(decision) {
+        some(known) => period.released(known).is_before(other.released(newest))
+        none => true
+      }
+    }
+  }
+
   @shortcut_pick(question) != question.answer()
 }
 
@@ -28,6 +58,17 @@ pub fn Check.is_missed_by(self, question: Question, pick: Int?) -> Bool {
 
 // The mark that a pick earns, or none if it leaves the check as it was.
 pub fn Check.mark_for(self, question: Question, pick: Int?) -> Mark? {
+  spec is_right = pick == question.answer()
+  spec is_its_mistake = if self == :right_period {
+    pick is not none and every stage: Stage { pick != question.value_of(stage) }
+  } else {
+    not is_right and pick == @shortcut_pick(question)
+  }
+
+  claim (result == :passed) == (is_right and @is_tested_by(question))
+  claim (result == :missed) == is_its_mistake
+  claim result != :untested
+
   if @is_missed_by(question, pick) { return :missed }
   if @is_tested_by(question) and pick == question.answer() { :passed } else { none }
 }
@@ -35,10 +76,28 @@ pub fn Check.mark_for(self, question: Question, pick: Int?) -> Mark? {
 // What an analyst who takes this check's shortcut picks: the newest record that it lets through.
 // If two came out in the same minute, that's the requested period's.
 pub fn Check.shortcut_pick(self, question: Question) -> Int? {
+  // The shortcuts that keep to the requested period pick the last version that they let through.
+  claim every stage: Stage {
+    if self != :right_period {
+      (result == question.value_of(stage)) == every later: Stage {
+        Int(later) < Int(stage)
+          or @lets_through(question, Version { period: question.asked, stage: later })
+            == (later == stage)
+      }
+    }
+  }
+
   timeline = question.timeline
-  newest = try timeline.versions()
-    .filter(record => @lets_through(question, record))
-    .max_by(record => (timeline.released(record).in_minutes(), record.period == question.asked))
+  usable = timeline.versions().filter(record => @lets_through(question, record))
+  prove every stage: Stage {
+    record = Version { period: question.asked, stage }
+    timeline.versions()[3 * question.asked + Int(stage)] == record
+      and usable.has(record) == @lets_through(question, record)
+  }
+
+  newest = try usable.max_by(
+    record => (timeline.released(record).in_minutes(), record.period == question.asked)
+  )
   timeline.value(newest)
 }
 

@@ -1,6 +1,8 @@
 // What a sign-off promises, proved of whole drills with any seeds. The page calls none of this.
 import ./checks { Check }
 import ./drill { Drill }
+import ./habits { Habit }
+import ./profile { Profile }
 
 // A new drill, after an analyst has taken the same shortcut in one case for each seed.
 pub fn play_with_shortcut(check: Check, first_seed: Size, seeds: [Size]) -> Drill {
@@ -15,4 +17,59 @@ pub fn play_with_shortcut(check: Check, first_seed: Size, seeds: [Size]) -> Dril
   }
 
   drill
+}
+
+// A new drill, after any picks at all. Only seniors are dealt a case for a check, and this shows
+// that nobody is left waiting for one.
+pub fn play_anyhow(first_seed: Size, turns: [(Int?, Size)]) -> Drill {
+  claim if result.profile.has_cleared_gaps() { result.profile.rank() == :senior }
+
+  var drill = Drill(first_seed)
+  for (pick, seed) in turns {
+    invariant Habit.all.sum(habit => drill.profile.tally(habit).run) <= drill.profile.right
+
+    drill.answer(copy drill.case, pick)
+    drill.advance(seed)
+  }
+
+  drill
+}
+
+// A new drill, after an analyst has given the right answer in one case for each seed.
+pub fn play_rightly(first_seed: Size, seeds: [Size]) -> Drill {
+  claim if seeds.size >= 16 { result.profile.is_signed_off() }
+
+  var drill = Drill(first_seed)
+  for played, seed in seeds {
+    invariant drill.profile.right == played and not drill.is_answered()
+    invariant drill.profile.worst_habit() is none
+    invariant answers_to_go(drill.profile) <= max(16 - played, 0)
+    invariant gap_answers_to_go(drill.profile) == max(12 - played, 0)
+    invariant is_useful(drill)
+
+    drill.answer(copy drill.case, drill.case.question.answer())
+    drill.advance(seed)
+  }
+
+  drill
+}
+
+spec fn gap_answers_to_go(profile: Profile) -> Int {
+  Habit.all.sum(habit => 3 - profile.tally(habit).progress())
+}
+
+spec fn answers_to_go(profile: Profile) -> Int {
+  gap_answers_to_go(profile) + Check.all.count(check => profile.mark(check) != :passed)
+}
+
+// The case is in a gap that isn't cleared, or else tests a check that isn't passed.
+spec fn is_useful(drill: Drill) -> Bool {
+  (profile, question) = (drill.profile, drill.case.question)
+  if not profile.has_cleared_gaps() {
+    profile.tally(question.gap).run < 3
+  } else {
+    profile.is_signed_off() or any check: Check {
+      profile.mark(check) != :passed and check.is_tested_by(question)
+    }
+  }
 }

@@ -1,5 +1,7 @@
 import ../rules/drill { Attempt }
-import ../rules/feedback { advice, check_advice, headline, right_answer, source_of_mistake, why_this_case }
+import ../rules/feedback {
+  advice, check_advice, headline, right_answer, source_of_mistake, why_this_case,
+}
 import ../rules/question { Verdict }
 
 // The children are the card's buttons.
