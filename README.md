@@ -6,7 +6,8 @@ out late and get revised, and asks which value a backtest could really have used
 - **Drill.** Pick a value from the vendor's records, or say that nothing was out. The verdict traces
   a wrong value to its release, and you can then drag the moment along the timeline to see what was
   known at any time. The keys 1 to 9 pick a row, 0 picks nothing, and N moves on.
-- **Your habits** shows what the drill has recognized, and reopens any of your last 100 cases.
+- **Your habits** shows what the drill has recognized and what a sign-off still needs, and reopens
+  any of your last 100 cases.
 - **Why it matters** backtests one worthless idea four ways, to show what each kind of peek "earns".
 
 Progress is saved in the browser, and there's no server. The page is written in Stet, whose pages
@@ -17,17 +18,14 @@ are experimental. It has only been tried in Chromium.
     stet test           # runs the tests, some of them in Chromium
     stet release        # writes the site to site/dist
 
-## Questions for the owner
+## What the owner has decided
 
-- **Should a pick that two habits explain count as a slip?** Above the trainee's rank, the release
-  after the close may be the first or the final one. Picking it counts as "after the close", though
-  going by the period's end or the final revision leads there too. That can cost one slip, but not a
-  blind spot. The alternative is never to deal those cases, which include earnings after the close.
-- **Should a value from the wrong period cost a sign-off?** It does, and yet counts against no
-  habit, so someone who always reads the wrong row is told "No habit stands against you". It could
-  be a fifth habit, or leave runs alone.
-- **Should a sign-off need a case in which the vendor's clock matters?** It doesn't. About one in
-  three analysts who ignore that clock, and make no other mistake, are signed off after 12 cases.
+- A pick that two habits explain counts as one slip, and those cases are dealt. Above the trainee's
+  rank, the release after the close may be the first or the final one, and picking it counts as
+  "after the close".
+- A value from the wrong period ends a run and costs a sign-off, since any wrong value spoils a
+  backtest. It isn't a fifth habit.
+- A sign-off needs a case in which the vendor's clock matters (rule 7).
 
 ## Where the spec was silent
 
@@ -38,6 +36,10 @@ are experimental. It has only been tried in Chromium.
   is. A peek at a revision on any later day counts as "final revision".
 - A sign-off can be lost. Any wrong answer ends a run, even a value from the wrong period, and it
   takes three more in a row to clear that gap again.
+- When several checks are left, the next one is chosen at random. When several are missed and no
+  slip is open, Your habits leads with them all.
+- A verdict names the checks that its pick misses, even in a case that was saved before there were
+  checks. Such a case marks none, so that progress opens with all four untested, and no sign-off.
 
 ## The rules
 
@@ -56,9 +58,26 @@ are experimental. It has only been tried in Chromium.
 4. The next decision goes in the gap of the habit with the most open slips. After a right answer
    there, one case from another gap is mixed in, so that repeating an answer doesn't work. While a
    habit has just one open slip, no other habit gives the same wrong pick in its cases.
-5. Two open slips make a blind spot. Three right in a row in a gap clear its habit, and clearing all
-   four gets you signed off. A value from the wrong period ends a run, but counts against no habit.
+5. Two open slips make a blind spot. Three right in a row in a gap clear its habit. A value from the
+   wrong period ends a run, but counts against no habit.
 6. A case takes one answer, and can't be skipped.
+7. A sign-off needs all four gaps cleared and all four checks passed. A case tests a check when its
+   shortcut gives a wrong answer there. It may test several, at any rank.
+
+   | Check | Its shortcut | A case tests it when |
+   |-|-|-|
+   | Vendor's clock | taking the printed times as the exchange's | a release is printed on the wrong side of the decision |
+   | Same minute | using a release from the decision's own minute | there is one |
+   | Evening release | passing over a release from 16:00 or later on the decision's day | one was out before the decision |
+   | Right period | taking the newest record that was out, of any period | another period has one out that's strictly newer than the answer, or the answer is nothing and another has one out |
+
+   The first three are about the requested period's releases.
+8. A check begins untested. A right answer passes every check that its case tests, and a shortcut's
+   own wrong pick misses its check, even if it had been passed. Any value from another period misses
+   Right period, in any case. Other answers leave a check as it was, and starting over erases it.
+9. Checks aren't habits, and open slips and uncleared gaps decide the next case first. Once the gaps
+   are cleared, each new case tests a check that isn't passed, while there is one. It's inside a gap
+   and counts toward it, and why it was dealt is only said after the answer.
 
 Each period has three versions. After 4 right answers the records cover three periods in place of
 two. After 8 they're shuffled, and may be stamped on another clock than the exchange's, which is
@@ -97,8 +116,8 @@ code, such as a version's value and its release time, and those are only tested.
 **Progress**
 
 - An answer counts toward its own case's gap, and a slip against the habit that its verdict names.
-  Only a third right answer in a row in a habit's own gap removes its slips. Blind spots and the
-  sign-off follow rule 5.
+  Only a third right answer in a row in a habit's own gap removes its slips. Blind spots follow
+  rule 5.
 - The next decision is in the gap with the most open slips, with a tie going to the latest slip. If
   that gap has just been passed, the case counts toward another. An analyst with no open slips is
   sent to a gap that isn't cleared, while there is one.
@@ -110,6 +129,19 @@ code, such as a version's value and its release time, and those are only tested.
 - The page only saves by answering, moving on or starting over, and only starts over after a yes in
   a dialog. This rests on Stet's experimental model of a page. What each of the three saves is only
   tested.
+
+**Checks and the sign-off**
+
+- From a new drill, an analyst who always takes one of the four shortcuts, as `Check.shortcut_pick`
+  models it, is never signed off.
+- From a new drill, an analyst who answers every case rightly is signed off within 16 cases.
+- A check is only passed by a right answer in a case that tests it. Which cases test it, and the
+  sign-off, follow rule 7.
+- An answer marks the checks as rule 8 says, going by that model for a shortcut's own pick. A
+  verdict is given just the checks that its pick misses.
+- Once a senior's gaps are cleared, each new case tests a check that isn't passed, while there is
+  one. Whoever clears the gaps is a senior, unless their save was edited. Such a case is found by
+  drawing ordinary ones until one tests the check, so that rule is checked on every call.
 
 **The backtest**
 
@@ -128,10 +160,13 @@ answers aren't checked against the past cases.
 
 ## What's only tested
 
-- That inventing a case always finishes without a panic, on a trading day.
-- That the instructive cases get dealt: a release in the decision's own minute, which only seniors
-  meet, a fair release from the same day, and a vendor's clock that matters. So is the variety of
-  the cases, and that a senior's records are shuffled.
+- That inventing a case always finishes without a panic, on a trading day. That includes the draws
+  for a check, of which the rarest, Same minute, takes 36 on average.
+- That each shortcut's model picks what an analyst would from the printed records.
+- That a save from before the checks opens intact, and takes at most four more right answers.
+- That the instructive cases come up among the ordinary ones: a release in the decision's own
+  minute, which only seniors meet, a fair release from the same day, and a vendor's clock that
+  matters. So is the variety of the cases, and that a senior's records are shuffled.
 - That a new analyst with each habit is recognized within six cases, and then cleared. Which gap is
   mixed in is only tested too. After a sign-off the gaps come at random, so a habit that comes back
   can take longer to find.
@@ -145,8 +180,9 @@ answers aren't checked against the past cases.
 
 ## The code
 
-site/src/rules has the rules, with no vars or views. Begin with timeline.stet, habits.stet and
-drill.stet. site/src/views draws them, and site/src/session.stet saves the drill.
+site/src/rules has the rules, with no vars or views. Begin with timeline.stet, habits.stet,
+checks.stet and drill.stet, and see sign_off.stet for the claims about whole drills. site/src/views
+draws them, and site/src/session.stet saves the drill.
 
 The page uses Stet's look, data tables, tabs, dialogs, shortcuts and icons. It leaves out three parts
 that might seem to fit. extra/zoomable would have to zoom in thousands of times to show five minutes
