@@ -83,6 +83,28 @@ Each period has three versions. After 4 right answers the records cover three pe
 two. After 8 they're shuffled, and may be stamped on another clock than the exchange's, which is
 open from 09:30 to 16:00.
 
+## The rules of an audit
+
+10. Audits open at the senior's rank. One has a senior's vendor records and a colleague's table of
+    six rows in time order. The decisions differ and cover two periods or more. Each is inside a gap,
+    all four gaps appear, and in no row do two habits give the same wrong value.
+11. The colleague followed one of nine methods throughout, drawn at random: the sound one (rule 1), a
+    habit or a shortcut. Exactly one of the nine gives all six values in the table.
+12. The analyst keeps each value, or replaces it with any record's or with nothing, and names the
+    method. Nothing begins chosen, and choices can be changed until the audit is handed in. That
+    takes all seven, and until then nothing tells which rows are wrong, or how many.
+13. An audit is handed in once, and can't be skipped. It passes if all six values follow rule 1 and
+    the method is right, so never while it holds a value that wasn't the one known at its decision.
+14. Each value that's handed in is judged as that pick would be in the drill. A habit that's named
+    gets one slip for the whole audit, and its run ends. These are the latest slips, in row order.
+    Checks are missed as rule 8 says. Rows count toward no gap, so another period's value only
+    misses Right period.
+15. An audit can cost a sign-off, but never clears a gap, passes a check or raises a rank. Right rows
+    and the method that's named change no habit, check or count of cases. The drill's current case
+    stays, and the next is dealt by the new counts.
+16. An analyst is an auditor while they're signed off and their last three audits all passed. Every
+    audit is counted, the last 20 can be reopened, and starting over erases them.
+
 ## What's proved
 
 These hold for every input, whenever the call returns. They're about the values that the page is
