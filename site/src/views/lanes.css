@@ -12,7 +12,9 @@
 .future {
   inset-block: 1.15rem 0;
   right: 0;
+  container-type: inline-size;
   display: flex;
+  align-items: start;
   justify-content: end;
   overflow: hidden;
   white-space: nowrap;
@@ -23,6 +25,10 @@
   color: var(--muted-foreground);
   font: italic 0.85rem/1 var(--font-heading);
 }
+
+/* The label turns on its side where the future is narrow, and goes once it's dragged to a sliver. */
+@container (width < 5.5rem) { .future span { padding: 0.2rem; writing-mode: vertical-rl } }
+@container (width < 1.3rem) { .future span { display: none } }
 
 .decided { inset-block: 1.15rem 0; border-left: 1px dashed var(--foreground) }
 

@@ -1,6 +1,7 @@
 import test_tabs { BrowserTab, css }
 import ../pages { open_on, text_of }
-import ../rules/samples { close_call, day, still_waiting }
+import ../rules/question { Question }
+import ../rules/samples { at, close_call, day, still_waiting }
 
 with test_tabs
 
@@ -40,4 +41,33 @@ test "periods, releases and the decision are drawn on their own days" {
   // The decision stays marked while the moment is somewhere else.
   tab.type("Day", "{day("2019-02-01")}")
   expect drawn_days(tab, ".lanes .future").0 == 31.0 and drawn_days(tab, ".decided").0 == 190.0
+}
+
+fn is_label_whole(tab: BrowserTab) -> Bool {
+  test_tabs.wait(1s)
+  (area, label) =
+    (tab.bounding_box(css(".lanes .future")), tab.bounding_box(css(".lanes .future span")))
+  area.x <= label.x and label.x + label.width <= area.x + area.width + 0.5
+}
+
+test "on a phone, the future's label is whole even at the latest decision that there can be" {
+  set_time_limit(120s)
+  late = Question { ..close_call(), asked: 1, decision: at("2019-11-07", 9, 30), gap: :overcaution }
+  tab = open_on(late)
+  tab.resize(each(320, 390), 640)
+  tab.click("$1.61")
+  expect text_of(tab, ".lanes .future span") == "The future" and is_label_whole(tab)
+
+  // It stays whole as the moment is dragged, until there's no room for it at all.
+  for date in ["2019-08-20", "2019-09-10", "2019-10-01", "2019-11-25"] {
+    tab.type("Day", "{day(date)}")
+    expect is_label_whole(tab)
+  }
+
+  tab.type("Day", "{day("2019-12-20")}")
+  expect not tab.is_visible("The future")
+
+  tab.click("Your habits")
+  tab.click("Review case 1")
+  expect is_label_whole(tab)
 }
