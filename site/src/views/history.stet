@@ -6,6 +6,7 @@ import ../rules/drill { Attempt, attempts_kept }
 import ../rules/feedback { show_pick }
 import ../rules/metrics { period_name }
 import ./prompt { Prompt }
+import ./records { Records }
 import ./time_machine { TimeMachine }
 import ./verdict { VerdictCard }
 
@@ -81,6 +82,7 @@ view Review(attempt: Attempt, on.close) {
       <VerdictCard attempt={attempt}>
         <button class="primary" on.click={on.close()}>"Close"</button>
       </VerdictCard>
+      <Records question={attempt.case.question} attempt={copy attempt}/>
       <TimeMachine question={attempt.case.question} attempt={copy attempt}/>
     </div>
   </dialog.Dialog>

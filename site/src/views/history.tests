@@ -1,5 +1,6 @@
 import test_tabs { css, open_tab }
-import ../pages { answer_rightly, faultless_drill, open_on, resume, text_of }
+import ../pages { answer_rightly, faultless_drill, open_on, pick_final_revision, resume, text_of }
+import ../rules/invent { invent_question }
 import ../rules/samples { close_call, still_waiting }
 
 with test_tabs
@@ -33,6 +34,20 @@ test "an old case opens as it was answered" {
   expect text_of(tab, "dialog output") == "Thu 30 May 2019 at 16:00: Q1 2019 stands at $1.42."
   tab.click("Close")
   expect tab.count(css("dialog")) == 0
+}
+
+test "an old case shows the records that were misread, in their order and on their clock" {
+  tab = open_on(invent_question(:after_close, :senior, 1))
+  pick_final_revision(tab)
+  parts = [".clock-note.shifted", ".records td", ".choice.answer", ".choice.mistake"]
+  shown = parts.map(part => text_of(tab, part))
+  expect not shown.has("")
+
+  tab.click("Next case")
+  tab.click("Your habits")
+  tab.click("Review case 1")
+  expect parts.map(part => text_of(tab, "dialog {part}")) == shown
+  expect tab.count(css("dialog .choice:disabled")) == 10
 }
 
 test "the last 100 cases can all be reached, and each opens as itself" {
