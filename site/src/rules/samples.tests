@@ -1,6 +1,8 @@
 // Hand-made data that several files' tests share.
 import time
+import ./audit { Audit, Row, Worksheet }
 import ./calendar { Day, Stamp }
+import ./methods { Method }
 import ./question { Question }
 import ./timeline { Period, Timeline }
 
@@ -82,4 +84,42 @@ pub fn only_the_last_quarter() -> Question {
 // Q2 has ended, and its first release is 13 days away.
 pub fn still_waiting() -> Question {
   Question { ..close_call(), asked: 1, decision: at("2019-07-10", 16, 0), gap: :period_end }
+}
+
+// Six decisions on three quarters of 2019, in which every faulty method goes wrong in its own way.
+pub fn worksheet(vendor_offset: Int = 5) -> Worksheet {
+  first = revision_day((16, 0), (16, 0)).period()
+  second = Period {
+    ..second_quarter(),
+    first: at("2019-08-01", 8, 30),
+    revised: at("2019-09-10", 16, 30),
+    final: at("2019-10-24", 10, 0),
+  }
+
+  third = Period {
+    first_day: day("2019-07-01"),
+    last_day: day("2019-09-30"),
+    first: at("2019-11-05", 7, 0),
+    revised: at("2019-12-12", 16, 30),
+    final: at("2020-01-28", 14, 0),
+  }
+
+  Worksheet {
+    publisher: "Orrin & Vale",
+    metric: :earnings,
+    timeline: Timeline([first, second, third], [142, 131, 136, 155, 149, 152, 161, 166, 158]),
+    vendor_offset,
+    rows: [
+      Row { asked: 0, decision: at("2019-04-30", 9, 30), gap: :final_revision },
+      Row { asked: 0, decision: at("2019-05-30", 16, 0), gap: :after_close },
+      Row { asked: 1, decision: at("2019-07-22", 9, 30), gap: :period_end },
+      Row { asked: 1, decision: at("2019-09-10", 18, 0), gap: :overcaution },
+      Row { asked: 2, decision: at("2019-11-05", 9, 30), gap: :overcaution },
+      Row { asked: 2, decision: at("2019-12-12", 15, 55), gap: :after_close },
+    ],
+  }
+}
+
+pub fn audit_of(method: Method, number: Size = 1) -> Audit {
+  Audit { number, sheet: worksheet(), method }
 }
