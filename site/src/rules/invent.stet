@@ -5,13 +5,14 @@ import ./checks { Check }
 import ./habits { Habit, tells_habits_apart }
 import ./metrics { Metric }
 import ./placing { one_of, place_decision }
-import ./question { Question }
+import ./question { ClockOffset, Question }
 import ./rank { Rank }
 import ./timeline { Period, Timeline }
 
 const first_year = 2009
 const last_year = 2024
 const release_times = [7 * 60, 8 * 60 + 30, 10 * 60, 14 * 60, 16 * 60 + 5, 16 * 60 + 30, 17 * 60]
+pub const vendor_clocks: [ClockOffset; 5] = [-3, -3, -1, 0, 5]
 
 // A release after the close that's also the first or the final one catches two habits with one
 // pick. That's left out of a clear-cut case, and of all a trainee's.
@@ -25,12 +26,7 @@ pub fn invent_question(gap: Habit, rank: Rank, seed: Int, is_clear_cut: Bool = f
 
   var rng = random.new(seed)
   metric = one_of(Metric.all, edit rng)
-  start = rng.between(first_year, last_year) * 12 + 3 * rng.below(4)
-  var periods = List<Period>()
-  for index in 0..rank.periods {
-    periods.push(invent_period(start + index * metric.months, metric.months, edit rng))
-  }
-
+  var periods = invent_periods(metric, rank, edit rng)
   asked = rng.below(periods.size)
   decision =
     place_decision(edit periods[asked], gap, rank, is_clear_cut or rank == :trainee, edit rng)
@@ -42,7 +38,7 @@ pub fn invent_question(gap: Habit, rank: Rank, seed: Int, is_clear_cut: Bool = f
     decision,
     gap,
     rank,
-    vendor_offset: if rank == :senior { one_of([-3, -3, -1, 0, 5], edit rng) } else { 0 },
+    vendor_offset: if rank == :senior { one_of(vendor_clocks, edit rng) } else { 0 },
   }
 }
 
@@ -56,6 +52,16 @@ pub fn invent_test_of(check: Check, seed: Int) -> Question {
     question = invent_question(one_of(Habit.all, edit rng), :senior, rng.below(1_000_000_000))
     if check.is_tested_by(question) { return question }
   }
+}
+
+pub fn invent_periods(metric: Metric, rank: Rank, edit rng: Rng) -> List<Period> {
+  start = rng.between(first_year, last_year) * 12 + 3 * rng.below(4)
+  var periods = List<Period>()
+  for index in 0..rank.periods {
+    periods.push(invent_period(start + index * metric.months, metric.months, edit rng))
+  }
+
+  periods
 }
 
 // A quarter takes longer to report and to revise than a month does.
@@ -74,7 +80,7 @@ pub fn release_after(day: Day, usual_wait: Int, edit rng: Rng) -> Stamp {
 }
 
 // The figure takes a step up or down with each version, so no value stands out as the answer.
-fn invent_values(metric: Metric, periods: Size, edit rng: Rng) -> List<Int> {
+pub fn invent_values(metric: Metric, periods: Size, edit rng: Rng) -> List<Int> {
   var values = List<Int>(), value = rng.between(metric.low, metric.high)
   for _ in 0..3 * periods {
     values.push(value)

@@ -74,4 +74,17 @@ fn just_after_a_release(edit period: Period, edit rng: Rng) -> Stamp {
   Stamp { day, minute }
 }
 
+// This tests the Same minute check, in the gap after the close.
+pub fn in_the_minute_of_a_release(edit period: Period) -> Stamp {
+  period.set_time(:revised, market_close)
+  period.revised
+}
+
+// This tests the Evening release check, in the gap of too much caution.
+pub fn just_after_an_evening_release(edit period: Period, edit rng: Rng) -> Stamp {
+  stage = one_of(Stage.all, edit rng)
+  period.set_time(stage, market_close + one_of([5, 30, 60], edit rng))
+  Stamp { day: period.released(stage).day, minute: evening_run }
+}
+
 pub fn one_of<T: Copy>(choices: [T], edit rng: Rng) -> T { choices[rng.below(choices.size)] }
