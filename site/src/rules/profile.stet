@@ -4,6 +4,7 @@ import ./checks { Check, Mark }
 import ./habits { Habit }
 import ./question { Question, Verdict }
 import ./rank { Rank, rank_for }
+import ./report { Report }
 
 pub const run_to_clear = 3
 
@@ -15,7 +16,7 @@ pub data Tally {
   run: Size = 0,  // Right answers in a row, since the last slip.
   slips: Size = 0,
   open_slips: Size = 0,  // Slips since the habit was last cleared.
-  last_slip: Size = 0,   // The number of the answer that it was made in.
+  last_slip: Size = 0,   // Of two habits, the one that slipped later has the higher number.
 }
 
 pub Tally is Json
@@ -95,7 +96,7 @@ pub spec fn Profile.follows(self, before: Profile, gap: Habit, verdict: Verdict)
         and now.seen == was.seen + one_if(habit == gap)
         and now.passed == was.passed + one_if(is_pass)
         and now.slips == was.slips + one_if(is_slip)
-        and now.last_slip == (if is_slip { @answered } else { was.last_slip })
+        and now.last_slip == (if is_slip { before.latest_slip() + 1 } else { was.last_slip })
     }
 }
 
@@ -114,7 +115,7 @@ pub fn Profile.record(edit self, gap: Habit, verdict: Verdict) {
       @right += 1
       @just_passed = gap
     }
-    :slip(habit) => @tallies[Int(habit)].count_slip(@answered)
+    :slip(habit) => @tallies[Int(habit)].count_slip(@latest_slip() + 1)
     :wrong_period => {}
   }
 }
@@ -125,6 +126,23 @@ pub fn Profile.mark_checks(edit self, question: Question, pick: Int?) {
   }
 }
 
+// A habit that several rows name has one slip, which is as late as the last of those rows.
+pub fn Profile.record_audit(edit self, report: Report) {
+  (verdicts, latest) = (report.verdicts(), @latest_slip())
+  for habit in Habit.all {
+    row = verdicts.find_last_where(verdict => verdict == :slip(habit)) else continue
+    @tallies[Int(habit)].count_slip(latest + 1 + row)
+  }
+
+  for check in Check.all {
+    if report.misses(check) { @marks[Int(check)] = :missed }
+  }
+}
+
+fn Profile.latest_slip(self) -> Size {
+  @tallies.map(tally => tally.last_slip).max() else panic("no habits")
+}
+
 fn Tally.count_answer(edit self, is_right: Bool) {
   @seen += 1
   @run = if is_right { @run + 1 } else { 0 }
@@ -132,11 +150,11 @@ fn Tally.count_answer(edit self, is_right: Bool) {
   if @run >= run_to_clear { @open_slips = 0 }
 }
 
-fn Tally.count_slip(edit self, answer_number: Size) {
+fn Tally.count_slip(edit self, order: Size) {
   @slips += 1
   @open_slips += 1
   @run = 0
-  @last_slip = answer_number
+  @last_slip = order
 }
 
 // The habit with the most open slips. A tie goes to the one that was shown last.

@@ -1,0 +1,71 @@
+// An analyst's choices in an audit, and how they're marked once they're handed in.
+import json { Json }
+import ./audit { Audit, RowIndex, row_count }
+import ./checks { Check }
+import ./methods { Method }
+import ./question { Verdict }
+
+pub type Choice = keep | replace(Int?)
+pub Choice is Json
+
+// An audit that's being worked on. Whatever is none hasn't been chosen yet.
+pub data Draft {
+  audit: Audit,
+  choices: [Choice?; row_count] = [none; row_count],
+  named: Method? = none,
+} where choices.all(choice => choice is none or offers(audit, choice else :keep))
+
+pub Draft is Json
+
+pub fn offers(audit: Audit, choice: Choice) -> Bool {
+  match choice {
+    :replace(some(value)) => audit.sheet.timeline.source_of(value) is not none
+    else => true
+  }
+}
+
+pub fn Draft.rows_left(self) -> List<RowIndex> {
+  var left = List<RowIndex>()
+  for index in 0..row_count {
+    if @choices[index] is none { left.push(index) }
+  }
+
+  left
+}
+
+// Gives none until all seven choices are made.
+pub fn Draft.finished(self) -> Report? {
+  var choices = [Choice.keep; row_count]
+  for index in 0..row_count { choices[index] = try @choices[index] }
+  Report { audit: @audit, choices, named: try @named }
+}
+
+// An audit that has been handed in.
+pub data Report { audit: Audit, choices: [Choice; row_count], named: Method }
+  where choices.all(choice => offers(audit, choice))
+
+pub Report is Json
+
+// The value that the analyst kept or put in.
+pub fn Report.pick(self, index: RowIndex) -> Int? {
+  match @choices[index] {
+    :keep => @audit.used(index)
+    :replace(pick) => pick
+  }
+}
+
+pub fn Report.verdicts(self) -> List<Verdict> {
+  List.filled_by(row_count, index => @audit.sheet.question(index).judge(@pick(index)))
+}
+
+pub fn Report.is_passed(self) -> Bool {
+  @named == @audit.method and @verdicts().all(verdict => verdict == :right)
+}
+
+pub fn Report.misses(self, check: Check) -> Bool {
+  for index in 0..row_count {
+    if check.is_missed_by(@audit.sheet.question(index), @pick(index)) { return true }
+  }
+
+  false
+}
