@@ -1,11 +1,14 @@
 // The whole of an analyst's progress, which is what the page saves.
 import json { Json }
+import ./audit { Audit }
+import ./audits { Audits, Finding }
 import ./checks { Check }
 import ./habits { Habit, diagnose }
 import ./invent { invent_question, invent_test_of }
 import ./profile { Profile, Reason }
 import ./question { Question, Verdict }
 import ./rank { rank_for }
+import ./report { Draft }
 
 pub const attempts_kept = 100
 
@@ -30,6 +33,7 @@ pub type Drill {
   pub readonly profile: Profile,
   pub readonly case: Case,
   pub readonly attempts: List<Attempt>,
+  pub readonly audits: Audits = Audits(),
 }
   // Every earlier case was answered, and none was counted twice.
   claim @profile.answered <= @case.number <= @profile.answered + 1
@@ -175,3 +179,19 @@ pub fn Drill.advance(edit self, seed: Size) {
 
   if @is_answered() { @case = deal(@profile, seed) }
 }
+
+pub fn Drill.can_audit(self) -> Bool { @profile.rank() == :senior }
+
+pub fn Drill.deal_audit(edit self, seed: Size) {
+  if @can_audit() { @audits.deal(seed) }
+}
+
+pub fn Drill.choose_in_audit(edit self, seen: Audit, finding: Finding) {
+  @audits.choose(seen, finding)
+}
+
+pub fn Drill.hand_in_audit(edit self, seen: Draft) {
+  if @audits.hand_in(seen) is some(report) { @profile.record_audit(report) }
+}
+
+pub fn Drill.is_auditor(self) -> Bool { @profile.is_signed_off() and @audits.passes_to_go() == 0 }

@@ -1,0 +1,50 @@
+// Drills with audits in them, which several files' tests share.
+import json
+import ./audit { Audit }
+import ./drill { Drill }
+import ./methods { Method }
+import ./report { Choice, Draft }
+import ./samples { audit_of }
+
+pub fn answer_cases(edit drill: Drill, cases: Size) {
+  for _ in 0..cases {
+    drill.answer(copy drill.case, drill.case.question.answer())
+    drill.advance(drill.profile.answered + 1)
+  }
+}
+
+pub fn after_right_answers(cases: Size) -> Drill {
+  var drill = Drill(1)
+  answer_cases(edit drill, cases)
+  drill
+}
+
+// The next audit is on the sample worksheet, as if it had been dealt.
+pub fn with_sample_audit(drill: Drill, method: Method) -> Drill {
+  var dealt = copy drill
+  dealt.deal_audit(0)
+  invented = draft_of(dealt).audit
+  sample = json.encode(audit_of(method, number: invented.number))
+  json.decode<Drill>(json.encode(dealt).replace(json.encode(invented), sample))
+}
+
+pub fn draft_of(drill: Drill) -> Draft { drill.audits.draft else panic("no audit is open") }
+
+pub fn hand_in(edit drill: Drill, choices: [Choice], named: Method) {
+  audit = draft_of(drill).audit
+  for index, choice in choices { drill.choose_in_audit(audit, :row(index, choice)) }
+  drill.choose_in_audit(audit, :method(named))
+  drill.hand_in_audit(draft_of(drill))
+}
+
+pub fn right_choices(audit: Audit) -> List<Choice> {
+  List.filled_by(6, index => Choice.replace(audit.sheet.question(index).answer()))
+}
+
+// Deals an audit and mends every row. It fails, if it's to, by the method alone.
+pub fn do_audit(edit drill: Drill, passes: Bool) {
+  drill.deal_audit(drill.audits.handed_in)
+  audit = draft_of(drill).audit
+  wrong = Method.all[(Int(audit.method) + 1) % 9]
+  hand_in(edit drill, right_choices(audit), if passes { audit.method } else { wrong })
+}
