@@ -4,15 +4,24 @@ import widgets/dialog
 import widgets/tabs
 import ./rules/drill { Drill }
 import ./session
+import ./views/audit_screen { AuditScreen }
 import ./views/drill_screen { DrillScreen }
 import ./views/lab_screen { LabScreen }
 import ./views/report_screen { ReportScreen }
 
 const config = site.Config { base: "./" }
 
-// Progress is only erased after a yes, and there's no other way to save than these three.
+// Progress is only erased after a yes, and there's no other way to save than these six.
 claim before session.start_over() { dialog.confirm returned true }
-claim never uses Storage.set except [session.answer, session.advance, session.start_over]
+
+claim never uses Storage.set except [
+  session.answer,
+  session.advance,
+  session.start_over,
+  session.deal_audit,
+  session.choose_in_audit,
+  session.hand_in_audit,
+]
 
 // Nor is a new drill made without a yes, other than the one that stands in until there's a save.
 claim before Drill.new(seed) { seed == session.first_seed or dialog.confirm returned true }
@@ -21,6 +30,7 @@ table Screen | label: Str {
   drill      | "Drill"
   report     | "Your habits"
   lab        | "Why it matters"
+  audit      | "Audit"
 }
 
 var screen = Screen.drill
@@ -47,6 +57,7 @@ view Page() {
       }
       <tabs.Panel id="screens">
         match @screen {
+          :audit => <AuditScreen on.drill={@screen = :drill}/>
           :drill => <DrillScreen/>
           :lab => <LabScreen/>
           :report => <ReportScreen on.drill={@screen = :drill}/>

@@ -1,7 +1,9 @@
 // Steps that the page tests share.
 import json
 import test_tabs { BrowserTab, css, open_blank_tab }
+import ./rules/auditors { after_right_answers, with_sample_audit }
 import ./rules/drill { Case, Drill }
+import ./rules/methods { Method }
 import ./rules/question { Question }
 import ./rules/timeline { Version }
 
@@ -61,4 +63,28 @@ pub fn pick_final_revision(tab: BrowserTab) {
   question = saved_drill(tab).case.question
   value = question.timeline.value(Version { period: question.asked, stage: :final })
   tab.click(question.metric.unit.show(value))
+}
+
+// Opens Audit for an analyst who's signed off, on the sample worksheet.
+pub fn open_audit(method: Method) -> BrowserTab {
+  tab = resume(with_sample_audit(after_right_answers(16), method))
+  tab.click("Audit")
+  tab
+}
+
+pub fn name_method(tab: BrowserTab, title: Str) {
+  tab.click(css(".methods b", text: "{title}."))
+}
+
+// Keeps every value but those in the given rows, names the method, and hands the audit in.
+pub fn hand_in_with(tab: BrowserTab, replaced: [(Int, Str)], title: Str) {
+  for row in 1..=6 { tab.type("Row {row}", "Keep it") }
+  for (row, value) in replaced { tab.type("Row {row}", value) }
+  name_method(tab, title)
+  tab.click("Hand in")
+}
+
+// What's chosen in each row, and then the method.
+pub fn choices_of(tab: BrowserTab) -> Text {
+  text_of(tab, ".colleague option:checked, .methods label:has(:checked) b")
 }

@@ -1,6 +1,9 @@
 // The drill that's under way, which is saved in the browser and shared by its tabs.
 import storage
+import ./rules/audit { Audit }
+import ./rules/audits { Finding }
 import ./rules/drill { Case, Drill }
+import ./rules/report { Draft }
 
 // Everyone's first case is the same one, so that reloading before an answer doesn't change it.
 pub const first_seed = 2
@@ -18,6 +21,17 @@ pub fn advance() {
   seed = new_seed()
   @saved.change(it => it.advance(seed))
 }
+
+pub fn deal_audit() {
+  seed = new_seed()
+  @saved.change(it => it.deal_audit(seed))
+}
+
+pub fn choose_in_audit(seen: Audit, finding: Finding) {
+  @saved.change(it => it.choose_in_audit(seen, finding))
+}
+
+pub fn hand_in_audit(seen: Draft) { @saved.change(it => it.hand_in_audit(seen)) }
 
 pub fn start_over() { @saved.set(Drill(new_seed())) }
 

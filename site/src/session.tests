@@ -1,7 +1,12 @@
 // Saving, mostly by two tabs that act on one case, each before it has heard from the other.
 import json
 import test_tabs { BrowserTab, css, open_tab }
-import ./pages { answer_rightly, open_on, pick_final_revision, resume, saved_drill, text_of }
+import ./pages {
+  answer_rightly, choices_of, name_method, open_audit, open_on, pick_final_revision, resume,
+  saved_drill, text_of,
+}
+import ./rules/auditors { draft_of, hand_in }
+import ./rules/report { Choice }
 import ./rules/samples { close_call, day }
 
 with test_tabs
@@ -187,4 +192,64 @@ test "a save that counts an answer which it doesn't hold leaves a drill that can
   tab.reload()
   tab.click("Nothing had been published yet")
   expect tab.is_visible("Next case")
+}
+
+test "a late hand-in changes nothing once another tab has handed the audit in" {
+  tab = open_audit(:final_revision)
+  for row in 1..=6 { tab.type("Row {row}", "Keep it") }
+  name_method(tab, "Sound")
+  var other = saved_drill(tab)
+  other.hand_in_audit(draft_of(other))
+  if each(false, true) { other.deal_audit(1) }
+  save_unheard(tab, other)
+
+  tab.click("Hand in")
+  expect saved_drill(tab) == other and other.audits.handed_in == 1
+}
+
+test "a choice that another tab has changed isn't handed in unseen" {
+  tab = open_audit(:sound)
+  for row in 1..=6 { tab.type("Row {row}", "Keep it") }
+  name_method(tab, "Sound")
+  var other = saved_drill(tab)
+  other.choose_in_audit(draft_of(other).audit, :row(0, :replace(136)))
+  save_unheard(tab, other)
+
+  tab.click("Hand in")
+  expect saved_drill(tab) == other and choices_of(tab).starts_with("$1.36 | Keep it")
+}
+
+test "a late choice joins another tab's, but doesn't reach its next audit" {
+  tab = open_audit(:sound)
+  var other = saved_drill(tab)
+  other.choose_in_audit(draft_of(other).audit, :row(0, :replace(none)))
+  save_unheard(tab, other)
+  tab.type("Row 2", "Keep it")
+  expect choices_of(tab).starts_with("Nothing | Keep it | Choose…")
+
+  hand_in(edit other, [Choice.keep; 6], :sound)
+  other.deal_audit(1)
+  save_unheard(tab, other)
+  tab.type("Row 3", "Keep it")
+  expect saved_drill(tab) == other and choices_of(tab) == List.filled(6, "Choose…").join(" | ")
+}
+
+// The page wrote this before it had audits: one slip, 14 right answers and a sign-off.
+const save_without_audits: Str = embed "save_without_audits.json"
+
+test "a sign-off from before the audits opens intact, with an audit ready" {
+  tab = open_tab("/")
+  tab.store(:local, "drill", save_without_audits)
+  tab.reload()
+  expect tab.count(css(".alert")) == 0 and text_of(tab, ".prompt hgroup p").starts_with("Case 16 ")
+
+  tab.click("Audit")
+  expect text_of(tab, "hgroup .eyebrow").starts_with("Audit 1 ") and tab.count(css("select")) == 6
+
+  tab.click("Your habits")
+  expect tab.texts(css("hgroup > *"))[..2]
+    == ["Senior analyst · 14 of 15 right", "You're signed off."]
+  expect tab.texts(css(".history td:first-child")) == List.filled_by(15, row => "{15 - row}")
+  tab.click("Review case 1")
+  expect tab.is_visible("Stale") and tab.count(css("dialog .records tbody tr")) == 6
 }

@@ -9,7 +9,7 @@
 
 small { display: block; color: var(--muted-foreground); font-size: 0.8rem }
 .when b { display: block }
-.when { font-variant-numeric: tabular-nums }
+.when, .amount { font-variant-numeric: tabular-nums }
 footer { display: grid; margin-top: 0.75rem }
 
 .choice {

@@ -1,7 +1,8 @@
-// The vendor's records, in which each value is a button that picks it.
+// The vendor's records. In the drill, each value is a button that picks it.
 import fields
 import icons { Icon }
 import extra/data_table
+import ../rules/audit { Audit }
 import ../rules/calendar { clock_time, date_of, short_date }
 import ../rules/drill { Attempt }
 import ../rules/feedback { clock_note, show_pick }
@@ -36,6 +37,33 @@ fn record_of(question: Question, version: Version, digit: Int) -> Record {
 }
 
 pub view Records(question: Question, attempt: Attempt?, on.pick: Int?) {
+  <RecordTable question={question}>
+    view amount(pick, digit) {
+      <Choice
+        question={question}
+        attempt={attempt}
+        pick={pick}
+        digit={digit}
+        on.pick={on.pick(value)}
+      />
+    }
+    <footer>
+      <Choice question={question} attempt={attempt} pick={none} digit={0} on.pick={on.pick(value)}/>
+    </footer>
+  </RecordTable>
+}
+
+// An audit's rows all have the same records, which are listed in the first row's order.
+pub view AuditRecords(audit: Audit) {
+  live question = audit.sheet.question(0)
+
+  <RecordTable question={@question}>
+    view amount(value, _) { <b class="amount">{show_pick(@question, value)}</b> }
+  </RecordTable>
+}
+
+// `amount` draws a record's value, and is given its row's digit too.
+view RecordTable(question: Question, amount: view(Int, Int), children: view() = view() {}) {
   live versions = question.records()
   live records = List.filled_by(@versions.size, row => record_of(question, @versions[row], row + 1))
 
@@ -62,19 +90,11 @@ pub view Records(question: Question, attempt: Attempt?, on.pick: Int?) {
           }
           "stage" => "{record.stage}"
           "date" => <span class="when">"{record.date} " <b>{record.time}</b></span>
-          else => <Choice
-            question={question}
-            attempt={attempt}
-            pick={record.value}
-            digit={record.digit}
-            on.pick={on.pick(value)}
-          />
+          else => amount(record.value, record.digit)
         }
       }
     </data_table.Table>
-    <footer>
-      <Choice question={question} attempt={attempt} pick={none} digit={0} on.pick={on.pick(value)}/>
-    </footer>
+    children()
   </section>
 }
 
