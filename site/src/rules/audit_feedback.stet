@@ -1,8 +1,12 @@
 // What the page says about an audit, and about becoming an auditor.
+import ./audit { RowIndex, row_count }
+import ./checks { Check }
+import ./feedback { advice, check_advice, describe, right_answer, some_of_four, wrong_versions }
+import ./habits { Habit }
 import ./methods { Method }
 import ./profile { Profile }
 import ./rank { Rank }
-import ./report { Draft }
+import ./report { Draft, Report }
 
 pub fn when_audits_open(profile: Profile) -> Text {
   needed = Rank.senior.right_needed - profile.right
@@ -27,6 +31,50 @@ pub fn what_is_missing(draft: Draft) -> Text {
   if draft.named is none { missing.push("the method") }
   if missing.is_empty() { return "All seven choices are made." }
   "Still to choose: {in_a_sentence(missing)}."
+}
+
+pub fn score(report: Report) -> Text {
+  right = report.verdicts().count(verdict => verdict == :right)
+  named = if report.named == report.audit.method {
+    "you named the right method"
+  } else {
+    "the method you named, {report.named.title()}, was wrong"
+  }
+
+  "You had {right} of {row_count} values right, and {named}."
+}
+
+pub fn how_to_fix(method: Method) -> Str? {
+  match try method.flaw() {
+    :habit(habit) => advice(habit)
+    :shortcut(check) => check_advice(check)
+  }
+}
+
+pub fn what_it_counted_for(report: Report) -> Text {
+  verdicts = report.verdicts()
+  var costs = Habit.all
+    .filter(habit => verdicts.has(:slip(habit)))
+    .map(habit => "one “{habit.title}” slip")
+  missed = Check.all.filter(check => report.misses(check)).map(check => check.title)
+  if not missed.is_empty() { costs.push("a miss of {some_of_four(missed, "check")}") }
+  if costs.is_empty() { return "Your values changed no habit or check." }
+  "Your values counted as {in_a_sentence(costs)}."
+}
+
+// Where each wrong value in a row came from, and then what was known.
+pub fn trace_row(report: Report, index: RowIndex) -> List<Text> {
+  question = report.audit.sheet.question(index)
+  (used, pick) = (report.audit.used(index), report.pick(index))
+  picks: List<Int?> = if used == pick { [used] } else { [used, pick] }
+  var lines = wrong_versions(question, picks).map(version => describe(question, version, "the"))
+  if picks.has(none) and question.known_at(question.decision) is some(known) {
+    lines.push("Using nothing passes over a release. {describe(question, known, "the")}")
+  } else {
+    lines.push(right_answer(question, whose: "the"))
+  }
+
+  lines
 }
 
 // As in "a, b and c".

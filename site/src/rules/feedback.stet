@@ -13,8 +13,13 @@ pub fn show_pick(question: Question, pick: Int?) -> Text {
   question.metric.unit.show(pick else return "Nothing")
 }
 
-pub fn picked_version(attempt: Attempt) -> Version? {
+fn picked_version(attempt: Attempt) -> Version? {
   attempt.case.question.timeline.source_of(try attempt.pick)
+}
+
+pub fn wrong_versions(question: Question, picks: [Int?]) -> List<Version> {
+  wrong = picks.filter(pick => pick != question.answer())
+  wrong.filter_map(pick => question.timeline.source_of(try pick))
 }
 
 fn picked_release(attempt: Attempt) -> Stamp? {
@@ -56,15 +61,16 @@ pub fn source_of_mistake(attempt: Attempt) -> Text? {
   describe(attempt.case.question, try picked_version(attempt))
 }
 
-pub fn right_answer(question: Question) -> Text {
+// `whose` goes before "decision", which in an audit isn't the analyst's own.
+pub fn right_answer(question: Question, whose: Str = "your") -> Text {
   known = question.known_at(question.decision) else {
     first = question.period().first
     return "Nothing had been published for {period_name(question.period())}. Its first release "
-      + "came on {release_time(question, first)}, {relative_to(question.decision, first)}."
+      + "came on {release_time(question, first)}, {relative_to(question.decision, first, whose)}."
   }
 
   "The answer is {show_pick(question, question.answer())}, the {known.stage.label.lower_ascii()}. "
-    + "It came out {relative_to(question.decision, question.timeline.released(known))}."
+    + "It came out {relative_to(question.decision, question.timeline.released(known), whose)}."
 }
 
 pub fn state_at(question: Question, moment: Stamp) -> Text {
@@ -73,13 +79,13 @@ pub fn state_at(question: Question, moment: Stamp) -> Text {
   "{moment.label()}: {name} stands at {show_pick(question, question.timeline.value(known))}."
 }
 
-fn describe(question: Question, version: Version) -> Text {
+pub fn describe(question: Question, version: Version, whose: Str = "your") -> Text {
   timeline = question.timeline
   released = timeline.released(version)
   period = period_name(timeline.periods[version.period])
   "{show_pick(question, timeline.value(version))} is the {version.stage.label.lower_ascii()} for "
     + "{period}. It came out on {release_time(question, released)}, "
-    + "{relative_to(question.decision, released)}."
+    + "{relative_to(question.decision, released, whose)}."
 }
 
 // A vendor's own stamp is given too, or the sentence would seem to contradict the records.
@@ -89,13 +95,13 @@ fn release_time(question: Question, released: Stamp) -> Text {
   "{released.label()} ({stamped} on the vendor's clock)"
 }
 
-fn relative_to(decision: Stamp, released: Stamp) -> Text {
+fn relative_to(decision: Stamp, released: Stamp, whose: Str = "your") -> Text {
   if released == decision {
-    return "in the very minute of your decision, which isn't before it"
+    return "in the very minute of {whose} decision, which isn't before it"
   }
 
   side = if released.is_before(decision) { "before" } else { "after" }
-  "{time_between(released, decision)} {side} your decision"
+  "{time_between(released, decision)} {side} {whose} decision"
 }
 
 pub table advice(habit: Habit) -> Str {

@@ -9,7 +9,7 @@ import ../rules/feedback { show_pick }
 import ../rules/methods { Method }
 import ../rules/metrics { period_name }
 import ../rules/report { Choice, Draft }
-import ./records { AuditRecords }
+import ./desk { Desk }
 
 data Line { number: Int, date: Text, time: Text, period: Text, used: Text }
 Line is fields.Fields
@@ -49,43 +49,40 @@ pub view AuditForm(draft: Draft, on.choose: Finding, on.hand_in) {
       </p>
     </hgroup>
   </header>
-  <div class="desk">
-    <aside><AuditRecords audit={@audit}/></aside>
-    <div class="work">
-      <section class="colleague panel">
-        <header>
-          <h3>"Colleague's table"</h3>
-          <small class="muted">"Decisions are on the exchange's clock."</small>
-        </header>
-        <data_table.Table table={@table} label="Colleague's table">
-          view cell(line, field) {
-            match field {
-              "date" => <span class="when">"{line.date} " <b>{line.time}</b></span>
-              "used" => <b>{line.used}</b>
-              "choice" => <RowChoice
-                draft={draft}
-                index={line.number - 1}
-                on.choose={on.choose(:row(line.number - 1, value))}
-              />
-              else => "{@table.cell_text(line, field)}"
-            }
+  <Desk audit={@audit}>
+    <section class="colleague panel">
+      <header>
+        <h3>"Colleague's table"</h3>
+        <small class="muted">"Decisions are on the exchange's clock."</small>
+      </header>
+      <data_table.Table table={@table} label="Colleague's table">
+        view cell(line, field) {
+          match field {
+            "date" => <span class="when">"{line.date} " <b>{line.time}</b></span>
+            "used" => <b>{line.used}</b>
+            "choice" => <RowChoice
+              draft={draft}
+              index={line.number - 1}
+              on.choose={on.choose(:row(line.number - 1, value))}
+            />
+            else => "{@table.cell_text(line, field)}"
           }
-        </data_table.Table>
-      </section>
-      <Methods named={draft.named} on.name={on.choose(:method(value))}/>
-      <footer>
-        <p id="missing" role="status">{what_is_missing(draft)}</p>
-        <button
-          class="primary"
-          aria-describedby="missing"
-          disabled={draft.finished() is none}
-          on.click={on.hand_in()}
-        >
-          "Hand in"
-        </button>
-      </footer>
-    </div>
-  </div>
+        }
+      </data_table.Table>
+    </section>
+    <Methods named={draft.named} on.name={on.choose(:method(value))}/>
+    <footer>
+      <p id="missing" role="status">{what_is_missing(draft)}</p>
+      <button
+        class="primary"
+        aria-describedby="missing"
+        disabled={draft.finished() is none}
+        on.click={on.hand_in()}
+      >
+        "Hand in"
+      </button>
+    </footer>
+  </Desk>
 }
 
 view RowChoice(draft: Draft, index: RowIndex, on.choose: Choice) {

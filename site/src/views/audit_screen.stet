@@ -3,6 +3,7 @@ import ../rules/audit_feedback { when_audits_open }
 import ../rules/report { Draft }
 import ../session
 import ./audit_form { AuditForm }
+import ./audit_result { AuditResult }
 
 pub view AuditScreen(on.drill) {
   live audits = session.drill.audits
@@ -32,10 +33,9 @@ pub view AuditScreen(on.drill) {
         on.hand_in={hand_in(draft)}
       />
     } else if @audits.reports.last() is some(report) {
-      <h2 id="audit-result" tabindex="-1">
-        if report.is_passed() { "The audit passes." } else { "The audit fails." }
-      </h2>
-      <button class="primary" on.click={next_audit()}>"Next audit"</button>
+      <AuditResult key={report} report={report}>
+        <button class="primary" on.click={next_audit()}>"Next audit"</button>
+      </AuditResult>
     }
   </div>
 }

@@ -5,7 +5,7 @@ import ../rules/feedback { show_pick }
 import ../rules/question { Question }
 import ../rules/timeline { Stage, Version }
 
-pub view DayStrip(question: Question, moment: Stamp, mistake: Version?) {
+pub view DayStrip(question: Question, moment: Stamp, mistakes: [Version]) {
   <p class="eyebrow">"{long_date(moment.day)}, exchange time"</p>
   <div class="day">
     <span
@@ -24,7 +24,7 @@ pub view DayStrip(question: Question, moment: Stamp, mistake: Version?) {
         <span
           class="release"
           class.known={released.is_before(moment)}
-          class.picked={mistake == version}
+          class.picked={mistakes.has(version)}
           class.late={released.minute > market_close + 60}
           style.left="{working_day.percent(released.minute)}%"
         >

@@ -7,7 +7,7 @@ import ../rules/question { Question }
 import ../rules/timeline { Stage, Version }
 
 // Until there's a `moment`, the drawing doesn't say where the decision falls.
-pub view Lanes(question: Question, moment: Stamp?, mistake: Version?) {
+pub view Lanes(question: Question, moment: Stamp?, mistakes: [Version]) {
   live days = days_of(question.timeline)
 
   <div class="lanes" role="img" aria-label="The records, drawn in the order of time">
@@ -41,7 +41,7 @@ pub view Lanes(question: Question, moment: Stamp?, mistake: Version?) {
             days={@days}
             version={version}
             moment={moment}
-            is_mistake={mistake == version}
+            is_mistake={mistakes.has(version)}
           />
         }
       </div>

@@ -3,7 +3,7 @@ import icons { Icon }
 import ../rules/axis { days_of, working_day }
 import ../rules/calendar { Stamp, clock_time, long_date }
 import ../rules/drill { Attempt }
-import ../rules/feedback { picked_version, state_at }
+import ../rules/feedback { state_at, wrong_versions }
 import ../rules/question { Question }
 import ./day_strip { DayStrip }
 import ./lanes { Lanes }
@@ -11,13 +11,13 @@ import ./lanes { Lanes }
 pub view TimeMachine(question: Question, attempt: Attempt?) {
   <section class="panel" aria-label="Timeline">
     if attempt is some(made) {
-      <Explorer attempt={made}/>
+      <Explorer question={question} picks={[made.pick]}/>
     } else {
       <header>
         <h3>"Timeline"</h3>
         <small>"The decision is drawn once you answer."</small>
       </header>
-      <Lanes question={question} moment={none} mistake={none}/>
+      <Lanes question={question} moment={none} mistakes={[]}/>
       <ul class="legend">
         <li><span class="covered"></span>"Period covered"</li>
         <li><span class="waiting"></span>"Not yet published"</li>
@@ -27,23 +27,23 @@ pub view TimeMachine(question: Question, attempt: Attempt?) {
   </section>
 }
 
-view Explorer(attempt: Attempt) {
-  var day = attempt.case.question.decision.day
-  var minute = attempt.case.question.decision.minute
+// Whichever of the picks are wrong are marked in the drawings.
+pub view Explorer(question: Question, picks: [Int?]) {
+  var day = question.decision.day
+  var minute = question.decision.minute
 
-  live question = attempt.case.question
   live moment = Stamp { day: @day, minute: @minute }
-  live days = days_of(@question.timeline)
-  live mistake = if attempt.verdict() == :right { none } else { picked_version(attempt) }
+  live days = days_of(question.timeline)
+  live mistakes = wrong_versions(question, picks)
 
   fn go_back() {
-    @day = @question.decision.day
-    @minute = @question.decision.minute
+    @day = question.decision.day
+    @minute = question.decision.minute
   }
 
   <header>
     <h3>"Timeline"</h3>
-    if @moment == @question.decision {
+    if @moment == question.decision {
       <small>"Drag the handles to travel in time."</small>
     } else {
       <button class="link small" on.click={go_back()}>
@@ -51,7 +51,7 @@ view Explorer(attempt: Attempt) {
       </button>
     }
   </header>
-  <Lanes question={@question} moment={@moment} mistake={@mistake}/>
+  <Lanes question={question} moment={@moment} mistakes={@mistakes}/>
   <input
     type="range"
     aria-label="Day"
@@ -60,7 +60,7 @@ view Explorer(attempt: Attempt) {
     max={@days.end}
     value={edit @day}
   />
-  <DayStrip question={@question} moment={@moment} mistake={@mistake}/>
+  <DayStrip question={question} moment={@moment} mistakes={@mistakes}/>
   <input
     type="range"
     aria-label="Time of day"
@@ -70,5 +70,5 @@ view Explorer(attempt: Attempt) {
     step="5"
     value={edit @minute}
   />
-  <output>{state_at(@question, @moment)}</output>
+  <output>{state_at(question, @moment)}</output>
 }
