@@ -4,6 +4,7 @@ import ../rules/report { Draft }
 import ../session
 import ./audit_form { AuditForm }
 import ./audit_result { AuditResult }
+import ./auditor { AuditorStanding }
 
 pub view AuditScreen(on.drill) {
   live audits = session.drill.audits
@@ -16,6 +17,7 @@ pub view AuditScreen(on.drill) {
   }
 
   <div class="screen">
+    if session.drill.can_audit() { <AuditorStanding drill={session.drill}/> }
     if not session.drill.can_audit() {
       <header>
         <hgroup>

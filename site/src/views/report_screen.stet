@@ -5,6 +5,7 @@ import ../rules/feedback { advice, check_advice, some_of_four, what_is_left }
 import ../rules/habits { Habit }
 import ../rules/profile { Profile, Tally }
 import ../session
+import ./audit_history { AuditHistory }
 import ./gap_sketch { GapSketch }
 import ./history { History }
 import ./tracker { CheckMark, Run }
@@ -15,7 +16,7 @@ pub view ReportScreen(on.drill) {
   action start_over() {
     skip if running
 
-    detail = "Your answers, your rank and what the drill has learned about you will be erased."
+    detail = "Your answers, your audits, your rank and what the drill has learned about you will be erased."
     if await dialog.confirm("Start over?", detail: detail, accept: "Erase", is_destructive: true) {
       session.start_over()
       await on.drill()
@@ -45,6 +46,7 @@ pub view ReportScreen(on.drill) {
       for habit in Habit.all { <HabitCard habit={habit} tally={@profile.tally(habit)}/> }
       for check in Check.all { <CheckCard check={check} mark={@profile.mark(check)}/> }
     </div>
+    <AuditHistory drill={session.drill}/>
     <History attempts={session.drill.attempts}/>
   </div>
 }

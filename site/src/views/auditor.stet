@@ -1,0 +1,11 @@
+// Says that an analyst is an auditor, or what's left.
+import icons { Icon }
+import ../rules/audit_feedback { auditor_standing }
+import ../rules/drill { Drill }
+
+pub view AuditorStanding(drill: Drill) {
+  <p class="auditor" class.earned={drill.is_auditor()}>
+    <Icon name={icons.award}/>
+    <span>{auditor_standing(drill)}</span>
+  </p>
+}
