@@ -72,9 +72,7 @@ pub fn open_audit(method: Method) -> BrowserTab {
   tab
 }
 
-pub fn name_method(tab: BrowserTab, title: Str) {
-  tab.click(css(".methods b", text: "{title}."))
-}
+pub fn name_method(tab: BrowserTab, title: Str) { tab.click(css(".methods b", text: "{title}.")) }
 
 // Keeps every value but those in the given rows, names the method, and hands the audit in.
 pub fn hand_in_with(tab: BrowserTab, replaced: [(Int, Str)], title: Str) {

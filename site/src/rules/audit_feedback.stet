@@ -70,9 +70,8 @@ pub fn how_to_fix(method: Method) -> Str? {
 
 pub fn what_it_counted_for(report: Report) -> Text {
   verdicts = report.verdicts()
-  var costs = Habit.all
-    .filter(habit => verdicts.has(:slip(habit)))
-    .map(habit => "one “{habit.title}” slip")
+  var costs =
+    Habit.all.filter(habit => verdicts.has(:slip(habit))).map(habit => "one “{habit.title}” slip")
   missed = Check.all.filter(check => report.misses(check)).map(check => check.title)
   if not missed.is_empty() { costs.push("a miss of {some_of_four(missed, "check")}") }
   if costs.is_empty() { return "Your values changed no habit or check." }

@@ -9,7 +9,7 @@ import ../rules/feedback { show_pick }
 import ../rules/methods { Method }
 import ../rules/metrics { period_name }
 import ../rules/report { Choice, Draft }
-import ./desk { Desk }
+import ./desk { Desk, RecordsButton }
 
 data Line { number: Int, date: Text, time: Text, period: Text, used: Text }
 Line is fields.Fields
@@ -26,6 +26,8 @@ fn line_of(audit: Audit, index: RowIndex) -> Line {
 }
 
 pub view AuditForm(draft: Draft, on.choose: Finding, on.hand_in) {
+  var consulting: RowIndex? = none
+
   live audit = draft.audit
   live lines = List.filled_by(row_count, index => line_of(@audit, index))
   live columns = [
@@ -49,7 +51,7 @@ pub view AuditForm(draft: Draft, on.choose: Finding, on.hand_in) {
       </p>
     </hgroup>
   </header>
-  <Desk audit={@audit}>
+  <Desk audit={@audit} consulting={edit @consulting}>
     <section class="colleague panel">
       <header>
         <h3>"Colleague's table"</h3>
@@ -58,13 +60,19 @@ pub view AuditForm(draft: Draft, on.choose: Finding, on.hand_in) {
       <data_table.Table table={@table} label="Colleague's table">
         view cell(line, field) {
           match field {
+            "number" => {
+              <span class="narrow-only">"Row "</span> "{line.number}"
+            }
             "date" => <span class="when">"{line.date} " <b>{line.time}</b></span>
             "used" => <b>{line.used}</b>
-            "choice" => <RowChoice
-              draft={draft}
-              index={line.number - 1}
-              on.choose={on.choose(:row(line.number - 1, value))}
-            />
+            "choice" => <div class="row">
+              <RowChoice
+                draft={draft}
+                index={line.number - 1}
+                on.choose={on.choose(:row(line.number - 1, value))}
+              />
+              <RecordsButton index={line.number - 1} on.open={@consulting = line.number - 1}/>
+            </div>
             else => "{@table.cell_text(line, field)}"
           }
         }

@@ -5,11 +5,13 @@ import ../rules/audit_feedback { how_to_fix, method_summary, score, trace_row, w
 import ../rules/feedback { show_pick }
 import ../rules/metrics { period_name }
 import ../rules/report { Report }
-import ./desk { Desk }
+import ./desk { Desk, RecordsButton }
 import ./time_machine { Explorer }
 
 // The children are the buttons beside its heading.
 pub view AuditResult(report: Report, children: view()) {
+  var consulting: RowIndex? = none
+
   (sheet, method) = (report.audit.sheet, report.audit.method)
 
   <header class="result">
@@ -27,12 +29,14 @@ pub view AuditResult(report: Report, children: view()) {
     <p>{method_summary(method)}</p>
     if how_to_fix(method) is some(fix) { <p><b>"How to fix it. "</b> {fix}</p> }
   </section>
-  <Desk audit={report.audit}>
-    for index in 0..row_count { <MarkedRow report={report} index={index}/> }
+  <Desk audit={report.audit} consulting={edit @consulting}>
+    for index in 0..row_count {
+      <MarkedRow report={report} index={index} on.consult={@consulting = index}/>
+    }
   </Desk>
 }
 
-view MarkedRow(report: Report, index: RowIndex) {
+view MarkedRow(report: Report, index: RowIndex, on.consult) {
   var is_open = false
 
   live question = report.audit.sheet.question(index)
@@ -64,6 +68,7 @@ view MarkedRow(report: Report, index: RowIndex) {
       >
         "Timeline" <Icon name={if @is_open { icons.chevron_up } else { icons.chevron_down }}/>
       </button>
+      <RecordsButton index={index} on.open={on.consult()}/>
     </div>
     if @is_open {
       <div class="timeline"><Explorer question={@question} picks={[@used, @pick]}/></div>

@@ -64,3 +64,9 @@ kbd {
   kbd { display: none }
   .choice { min-width: 4.2rem; padding-inline: 0.35rem; gap: 0.1rem }
 }
+
+/* On the smallest phones, the dates have to wrap too to leave room for the values. */
+@media (max-width: 22rem) {
+  small, .when { white-space: normal }
+  .choice { padding-inline: 0.2rem }
+}
