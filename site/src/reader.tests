@@ -1,10 +1,13 @@
 // An analyst who has only the screen to go by works out each case, and the page has to agree.
-// Nothing here calls the rules, except to invent the cases.
+// Nothing here calls the rules, except to invent the cases and the audits.
 import test_tabs { BrowserTab, css, open_tab }
 import time
-import ./pages { start_on, text_of }
+import ./pages { name_method, resume, start_on, text_of }
+import ./rules/auditors { after_right_answers }
 import ./rules/habits { Habit }
 import ./rules/invent { invent_question }
+import ./rules/invent_audit { invent_audit }
+import ./rules/methods { Method }
 import ./rules/rank { Rank }
 
 with test_tabs
@@ -146,4 +149,70 @@ test "every pick gets the verdict that can be worked out from the screen" {
       check_history(tab, sheet, pick)
     }
   }
+}
+
+// One sheet for each row of the colleague's table.
+fn read_audit(tab: BrowserTab) -> List<Sheet> {
+  shift = 60 * hours_ahead(text_of(tab, ".clock-note"))
+  rows = tab.texts(css(".records td")).chunks(4).map(cells => Row {
+    digit: "",
+    period: cells[0].cut_text(" ends").0,
+    stage: cells[1],
+    released: read_time(cells[2]) - shift,
+    value: cells[3],
+  })
+
+  tab.texts(css(".colleague td"))
+    .chunks(5)
+    .map(cells => Sheet { asked: cells[2], decision: read_time(cells[1]), rows })
+}
+
+// The value that a method leads to, going by its line in the list. No audit asks about a period
+// that hasn't ended.
+fn Sheet.value_by(self, method: Str, shift: Int) -> Text {
+  day = @decision / minutes_per_day
+  usable = @rows.filter(row => {
+    (is_asked, is_out) = (row.period == @asked, row.released < @decision)
+    match method {
+      "Sound" => is_asked and is_out
+      "Period's end" => is_asked and (is_out or row.stage == "First release")
+      "Final revision" => is_asked
+      "After the close" => is_asked and row.released / minutes_per_day <= day
+      "Too much caution" => is_asked and row.released / minutes_per_day < day - 7
+      "Vendor's clock" => is_asked and row.released + shift < @decision
+      "Same minute" => is_asked and row.released <= @decision
+      "Evening release" => is_asked and is_out and row.released < day * minutes_per_day + 16 * 60
+      "Right period" => is_out
+      else => panic("no such method")
+    }
+  })
+
+  usable.max_by(row => (row.released, row.period == @asked))?.value else "Nothing"
+}
+
+test "an audit of each method can be passed from the screen, which only one method explains" {
+  set_time_limit(120s)
+  (method, first_seed) = (each(Method.all), each(0, 1000))
+  var seed = first_seed, drill = after_right_answers(8)
+  while invent_audit(1, seed).method != method { seed += 1 }
+  drill.deal_audit(seed)
+  tab = resume(drill)
+  tab.click("Audit")
+
+  (sheets, used) = (read_audit(tab), tab.texts(css(".colleague td:nth-child(4)")))
+  shift = 60 * hours_ahead(text_of(tab, ".clock-note"))
+  titles = tab.texts(css(".methods b")).map(title => title.replace(".", ""))
+  fitting = titles.filter(title => sheets.map(sheet => sheet.value_by(title, shift)) == used)
+  expect fitting == [method.title()]
+
+  var badges = List<Text>()
+  for index, sheet in sheets {
+    known = sheet.answer()?.value else "Nothing"
+    tab.type("Row {index + 1}", if used[index] == known { "Keep it" } else { known })
+    badges += [if used[index] == known { "Right" } else { "Wrong" }, "Right"]
+  }
+
+  name_method(tab, fitting[0])
+  tab.click("Hand in")
+  expect text_of(tab, "h2") == "The audit passes." and tab.texts(css(".marked .badge")) == badges
 }
