@@ -32,6 +32,9 @@ pub Worksheet is Json
 
 // A row as the drill would ask it.
 pub fn Worksheet.question(self, index: RowIndex) -> Question {
+  claim result.timeline == @timeline and result.vendor_offset == @vendor_offset
+  claim result.asked == @rows[index].asked and result.decision == @rows[index].decision
+
   row = @rows[index]
   Question {
     publisher: @publisher,
@@ -51,6 +54,12 @@ pub fn Worksheet.filled_by(self, method: Method) -> List<Int?> {
 
 // No other method gives the same six values.
 pub fn Worksheet.singles_out(self, method: Method) -> Bool {
+  claim result == every other: Method {
+    other == method or any index in 0..6 {
+      other.pick(@question(index)) != method.pick(@question(index))
+    }
+  }
+
   values = @filled_by(method)
   Method.all.all(other => other == method or @filled_by(other) != values)
 }
@@ -60,3 +69,10 @@ pub Audit is Json
 
 // The value that the colleague used in a row, or none if they used nothing.
 pub fn Audit.used(self, index: RowIndex) -> Int? { @method.pick(@sheet.question(index)) }
+
+// Of the nine methods, the colleague's gives all six values in the table, and no other does.
+pub proof fn exactly_one_method_gives_the_table(audit: Audit, method: Method) {
+  claim (method == audit.method) == every index in 0..6 {
+    method.pick(audit.sheet.question(index)) == audit.used(index)
+  }
+}

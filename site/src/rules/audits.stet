@@ -28,11 +28,40 @@ pub Audits is Json
 pub fn Audits.new() -> Audits { Audits {} }
 
 pub fn Audits.deal(edit self, seed: Size) {
+  // An audit that's open can't be skipped, and nothing in a new one is chosen.
+  claim if (old @draft) is not none { identical(self, old self) }
+  claim if (old @draft) is none {
+    @draft is some(dealt)
+      and dealt.named is none
+      and every choice in dealt.choices { choice is none }
+  }
+
+  claim identical(self, Audits { ..old self, draft: @draft })
+
   if @draft is none { @draft = Draft { audit: invent_audit(@handed_in + 1, seed) } }
 }
 
 // `seen` is the audit that was on the screen, which another tab may have handed in.
 pub fn Audits.choose(edit self, seen: Audit, finding: Finding) {
+  claim identical(self, Audits { ..old self, draft: @draft })
+    and @draft?.audit == (old @draft)?.audit
+  claim if (old @draft)?.audit != seen { identical(self, old self) }
+
+  // It makes the one choice, and leaves the other six.
+  claim if (old @draft) is some(was) and was.audit == seen and @draft is some(now) {
+    match finding {
+      :method(method) => now.named == method and now.choices == was.choices
+      :row(chosen, choice) => now.named == was.named and every index in 0..6 {
+        now.choices[index]
+          == (if index == chosen and offers(seen, choice) {
+            some(choice)
+          } else {
+            was.choices[index]
+          })
+      }
+    }
+  }
+
   var draft = @draft else return
   if draft.audit != seen { return }
   match finding {
@@ -45,6 +74,15 @@ pub fn Audits.choose(edit self, seen: Audit, finding: Finding) {
 
 // Only the choices that were on the screen can be handed in. Gives none if nothing was.
 pub fn Audits.hand_in(edit self, seen: Draft) -> Report? {
+  claim result == if old @draft == seen { seen.finished() } else { none }
+  claim if result is none { identical(self, old self) }
+  claim if result is some(made) {
+    @draft is none
+      and @handed_in == old @handed_in + 1
+      and @passed == old @passed + (if made.is_passed() { 1 } else { 0 })
+      and @reports == (old @reports)[if (old @reports).size < 20 { 0 } else { 1 }..] + [made]
+  }
+
   if @draft != seen { return none }
   report = try seen.finished()
   @draft = none
@@ -57,6 +95,10 @@ pub fn Audits.hand_in(edit self, seen: Draft) -> Report? {
 
 // How many more have to pass in a row before the last three all have.
 pub fn Audits.passes_to_go(self) -> Int {
+  claim 0 <= result <= 3
+  claim (result == 0)
+    == (@handed_in >= 3 and every back in 1..=3 { @reports[@reports.size - back].is_passed() })
+
   for run in 0..passes_needed {
     if run == @reports.size or not @reports[@reports.size - 1 - run].is_passed() {
       return passes_needed - run

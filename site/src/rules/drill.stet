@@ -48,6 +48,7 @@ pub Drill is Json
 pub fn Drill.new(seed: Size) -> Drill {
   claim result.profile == Profile() and result.attempts.is_empty() and not result.is_answered()
   claim result.case.question.is_in_gap() and result.case.question.rank == :trainee
+  claim result.audits.draft is none and result.audits.handed_in == 0
 
   Drill { profile: Profile(), case: deal(Profile(), seed), attempts: [] }
 }
@@ -76,6 +77,7 @@ pub fn Drill.attempt(self) -> Attempt? {
 pub fn Drill.answer(edit self, seen: Case, pick: Int?) {
   spec counts = seen == old @case and not old @is_answered() and seen.question.offers(pick)
   claim if not counts { identical(self, old self) }
+  claim identical(@audits, old @audits)
   claim if counts {
     @attempt() == Attempt { case: old @case, pick } and @case == old @case
   }
@@ -136,7 +138,7 @@ pub fn Drill.answer(edit self, seen: Case, pick: Int?) {
 pub fn Drill.advance(edit self, seed: Size) {
   claim if not old @is_answered() { identical(self, old self) }
   claim not @is_answered() and identical(@profile, old @profile)
-  claim @attempts == old @attempts
+  claim @attempts == old @attempts and identical(@audits, old @audits)
   claim if old @is_answered() {
     @case.question.is_in_gap() and @case.question.rank == rank_for(@profile.right)
   }
@@ -183,15 +185,63 @@ pub fn Drill.advance(edit self, seed: Size) {
 pub fn Drill.can_audit(self) -> Bool { @profile.rank() == :senior }
 
 pub fn Drill.deal_audit(edit self, seed: Size) {
+  claim identical(self, Drill { ..old self, audits: @audits })
+  claim if @profile.right < 8 or (old @audits).draft is not none { identical(self, old self) }
+  claim if @profile.right >= 8 { @audits.draft is not none }
+
   if @can_audit() { @audits.deal(seed) }
 }
 
 pub fn Drill.choose_in_audit(edit self, seen: Audit, finding: Finding) {
+  claim identical(self, Drill { ..old self, audits: @audits })
+
   @audits.choose(seen, finding)
 }
 
 pub fn Drill.hand_in_audit(edit self, seen: Draft) {
+  spec before = old @profile
+  spec counts = (old @audits).draft == seen and seen.finished() is not none
+  claim if not counts { identical(self, old self) }
+  claim if counts and seen.finished() is some(made) {
+    @audits.draft is none
+      and @audits.reports.last() == made
+      and @profile.follows_audit(before, made)
+  }
+
+  claim @case == old @case and @attempts == old @attempts and @is_answered() == old @is_answered()
+
+  // An audit never clears a gap or brings one nearer, passes a check, or raises a rank.
+  claim every habit: Habit {
+    @profile.tally(habit).run <= before.tally(habit).run
+      and @profile.tally(habit).open_slips >= before.tally(habit).open_slips
+      and (@profile.tally(habit).standing() != :cleared
+        or before.tally(habit).standing() == :cleared)
+  }
+
+  claim every check: Check {
+    @profile.mark(check) != :passed or before.mark(check) == :passed
+  }
+
+  claim @profile.rank() == before.rank()
+    and (before.is_signed_off() or not @profile.is_signed_off())
+
+  // Nobody loses anything by handing in six right values, whichever method they name.
+  claim if seen.finished() is some(made) and every index in 0..6 {
+    made.pick(index) == made.audit.sheet.question(index).answer()
+  } {
+    (every habit: Habit { @profile.tally(habit) == before.tally(habit) })
+      and every check: Check { @profile.mark(check) == before.mark(check) }
+  }
+
   if @audits.hand_in(seen) is some(report) { @profile.record_audit(report) }
 }
 
-pub fn Drill.is_auditor(self) -> Bool { @profile.is_signed_off() and @audits.passes_to_go() == 0 }
+pub fn Drill.is_auditor(self) -> Bool {
+  spec reports = @audits.reports
+  claim result
+    == (@profile.is_signed_off()
+      and reports.size >= 3
+      and every back in 1..=3 { reports[reports.size - back].is_passed() })
+
+  @profile.is_signed_off() and @audits.passes_to_go() == 0
+}

@@ -2,7 +2,7 @@
 import random { Rng }
 import ./audit { Audit, Row, Worksheet, row_count }
 import ./calendar { Stamp }
-import ./habits { Habit }
+import ./habits { Habit, tells_habits_apart }
 import ./invent { invent_periods, invent_values, vendor_clocks }
 import ./methods { Method }
 import ./metrics { Metric }
@@ -14,12 +14,35 @@ import ./timeline { Period, Timeline }
 // The method is drawn first, so that each is as likely as the next. Its worksheet has to suit a
 // sound colleague too, or the records and the decisions alone would tell that some row is wrong.
 pub fn invent_audit(number: Size, seed: Int) -> Audit {
+  spec sheet = result.sheet
+  claim result.number == number and sheet.timeline.periods.size == 3
+  claim every index in 1..6 {
+    sheet.rows[index - 1].decision.is_before(sheet.rows[index].decision)
+  }
+
+  claim any row in sheet.rows { row.asked != sheet.rows[0].asked }
+  claim every gap: Habit {
+    any row in sheet.rows { row.gap == gap }
+  }
+
+  claim every row in sheet.rows {
+    period = sheet.timeline.periods[row.asked]
+    row.gap.has_in_gap(period, row.decision) and tells_habits_apart(period, row.decision)
+  }
+
+  // Whichever method the colleague followed, each faulty one would have gone wrong somewhere.
+  claim every faulty: Method {
+    faulty == :sound or any index in 0..6 {
+      faulty.pick(sheet.question(index)) != sheet.question(index).answer()
+    }
+  }
+
   var rng = random.new(seed)
   method = one_of(Method.all, edit rng)
   loop {
-    sheet = draw_worksheet(edit rng) else continue
-    if sheet.singles_out(:sound) and sheet.singles_out(method) {
-      return Audit { number, sheet, method }
+    drawn = draw_worksheet(edit rng) else continue
+    if drawn.singles_out(:sound) and drawn.singles_out(method) {
+      return Audit { number, sheet: drawn, method }
     }
   }
 }
@@ -75,6 +98,8 @@ fn is_fair(periods: [Period], rows: [Row; row_count]) -> Bool {
 
 // Two habits lead to the same wrong version.
 fn shares_a_mistake(period: Period, decision: Stamp) -> Bool {
+  claim result or tells_habits_apart(period, decision)
+
   Habit.all.any(habit => {
     pick = habit.reads(period, decision)
     pick != period.known_at(decision)

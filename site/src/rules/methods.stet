@@ -41,6 +41,8 @@ pub fn Method.title(self) -> Str {
 
 // The value that someone who follows this method uses, or none if they use nothing.
 pub fn Method.pick(self, question: Question) -> Int? {
+  claim if self == :sound { result == question.answer() }
+
   match @flaw() else return question.answer() {
     :habit(habit) => {
       stage = try habit.reads(question.period(), question.decision)

@@ -106,6 +106,11 @@ spec fn one_if(condition: Bool) -> Int {
 
 pub fn Profile.record(edit self, gap: Habit, verdict: Verdict) {
   claim @follows(old self, gap, verdict)
+  claim every other: Habit {
+    if verdict is :slip(habit) and other != habit {
+      @tally(other).last_slip < @tally(habit).last_slip
+    }
+  }
 
   @answered += 1
   @just_passed = none
@@ -126,8 +131,42 @@ pub fn Profile.mark_checks(edit self, question: Question, pick: Int?) {
   }
 }
 
+// What one audit does to a profile.
+pub spec fn Profile.follows_audit(self, before: Profile, report: Report) -> Bool {
+  @answered == before.answered
+    and @right == before.right
+    and @just_passed == before.just_passed
+    and (every check: Check {
+      @mark(check) == (if report.misses(check) { :missed } else { before.mark(check) })
+    })
+    and every habit: Habit {
+      (was, now) = (before.tally(habit), @tally(habit))
+      if report.verdicts().has(:slip(habit)) {
+        now.slips == was.slips + 1
+          and now.open_slips == was.open_slips + 1
+          and now.run == 0
+          and now.seen == was.seen
+          and now.passed == was.passed
+      } else {
+        now == was
+      }
+    }
+}
+
 // A habit that several rows name has one slip, which is as late as the last of those rows.
 pub fn Profile.record_audit(edit self, report: Report) {
+  claim @follows_audit(old self, report)
+
+  // A row's slip is later than that of any other habit which no later row names.
+  spec found = report.verdicts()
+  claim every row in 0..6 {
+    every other: Habit {
+      if found[row] is :slip(habit) and every later in row..6 { found[later] != :slip(other) } {
+        @tally(other).last_slip < @tally(habit).last_slip
+      }
+    }
+  }
+
   (verdicts, latest) = (report.verdicts(), @latest_slip())
   for habit in Habit.all {
     row = verdicts.find_last_where(verdict => verdict == :slip(habit)) else continue

@@ -4,6 +4,7 @@ import ./audit { Audit, RowIndex, row_count }
 import ./checks { Check }
 import ./methods { Method }
 import ./question { Verdict }
+import ./timeline { Stage }
 
 pub type Choice = keep | replace(Int?)
 pub Choice is Json
@@ -25,6 +26,8 @@ pub fn offers(audit: Audit, choice: Choice) -> Bool {
 }
 
 pub fn Draft.rows_left(self) -> List<RowIndex> {
+  claim every index in 0..6 { result.has(index) == (@choices[index] is none) }
+
   var left = List<RowIndex>()
   for index in 0..row_count {
     if @choices[index] is none { left.push(index) }
@@ -35,6 +38,13 @@ pub fn Draft.rows_left(self) -> List<RowIndex> {
 
 // Gives none until all seven choices are made.
 pub fn Draft.finished(self) -> Report? {
+  claim (result is none) == (@named is none or any index in 0..6 { @choices[index] is none })
+  claim if result is some(report) {
+    report.audit == @audit
+      and report.named == @named
+      and every index in 0..6 { report.choices[index] == @choices[index] }
+  }
+
   var choices = [Choice.keep; row_count]
   for index in 0..row_count { choices[index] = try @choices[index] }
   Report { audit: @audit, choices, named: try @named }
@@ -55,14 +65,50 @@ pub fn Report.pick(self, index: RowIndex) -> Int? {
 }
 
 pub fn Report.verdicts(self) -> List<Verdict> {
+  claim result.size == 6
+  claim every index in 0..6 {
+    result[index] == @audit.sheet.question(index).judge(@pick(index))
+  }
+
   List.filled_by(row_count, index => @audit.sheet.question(index).judge(@pick(index)))
 }
 
 pub fn Report.is_passed(self) -> Bool {
+  claim result
+    == (@named == @audit.method
+      and every index in 0..6 { @pick(index) == @audit.sheet.question(index).answer() })
+
+  // In an audit that passes, a row holds a value only if it's the requested period's and was out...
+  claim every index in 0..6 {
+    question = @audit.sheet.question(index)
+    if result and @pick(index) is some(value) {
+      any stage: Stage {
+        value == question.value_of(stage)
+          and question.period().released(stage).is_before(question.decision)
+      }
+    }
+  }
+
+  // ...and no row passes over a release that was out, for an older one or for nothing.
+  claim every index in 0..6 {
+    question = @audit.sheet.question(index)
+    every out: Stage {
+      if result and question.period().released(out).is_before(question.decision) {
+        any held: Stage {
+          Int(held) >= Int(out) and @pick(index) == question.value_of(held)
+        }
+      }
+    }
+  }
+
   @named == @audit.method and @verdicts().all(verdict => verdict == :right)
 }
 
 pub fn Report.misses(self, check: Check) -> Bool {
+  claim result == any index in 0..6 {
+    check.mark_for(@audit.sheet.question(index), @pick(index)) == :missed
+  }
+
   for index in 0..row_count {
     if check.is_missed_by(@audit.sheet.question(index), @pick(index)) { return true }
   }
