@@ -114,6 +114,17 @@ test "an audit fits a small phone, and each row brings up the records under its 
   expect text_of(tab, ".at-hand .clock-note, .at-hand td") == records
 }
 
+test "on a small laptop, the colleague's table fits beside the records" {
+  set_time_limit(120s)
+  tab = resume(with_crowded_audit())
+  tab.resize(1000, 640)
+  tab.click("Audit")
+  expect_whole_records(tab, "html")
+  (panel, choice) = (tab.bounding_box(css(".colleague")), tab.bounding_box("Row 6"))
+  expect choice.x + choice.width < panel.x + panel.width - 16.0
+  expect not tab.is_visible("Records for row 6")
+}
+
 test "an audit can be done by keyboard alone" {
   set_time_limit(120s)
   tab = open_audit(:after_close)

@@ -10,3 +10,8 @@ select { width: 7.5rem }
 
 footer { display: flex; align-items: center; justify-content: space-between; gap: 1rem }
 footer button { flex: none }
+
+/* Beside the records, a small laptop has just enough room for the five columns. */
+@media (62rem < width < 72rem) {
+  .colleague :global(:is(td, th)) { padding-inline: 0.3rem }
+}
