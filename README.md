@@ -7,8 +7,10 @@ out late and get revised, and asks which value a backtest could really have used
   a wrong value to its release, and you can then drag the moment along the timeline to see what was
   known at any time. The keys 1 to 9 pick a row, 0 picks nothing, and N moves on.
 - **Your habits** shows what the drill has recognized and what a sign-off still needs, and reopens
-  any of your last 100 cases.
+  any of your last 100 cases and 20 audits, with their records.
 - **Why it matters** backtests one worthless idea four ways, to show what each kind of peek "earns".
+- **Audit** gives a senior a colleague's table of inputs, to mend its bad rows and name the bug behind
+  them. On a phone, each row has a button that brings up the records.
 
 Progress is saved in the browser, and there's no server. The page is written in Stet, whose pages
 are experimental. It has only been tried in Chromium.
@@ -17,6 +19,15 @@ are experimental. It has only been tried in Chromium.
     stet prove          # proves the claims
     stet test           # runs the tests, some of them in Chromium
     stet release        # writes the site to site/dist
+
+## Questions for the owner
+
+- When several rows of an audit name one habit, which row places its slip? For now it's the last, as
+  it would be if the rows were answered in turn.
+- If the drill's last answer was right in the very gap where an audit then finds a slip, should the
+  next case still be mixed in from another gap? For now it is, as rule 4 says.
+- Should an audit's vendor ever keep the exchange's clock? For now it never does. Vendor's clock would
+  then give the sound table, so neither could be dealt, and the clock would tell that a row is wrong.
 
 ## What the owner has decided
 
@@ -40,6 +51,11 @@ are experimental. It has only been tried in Chromium.
   slip is open, Your habits leads with them all.
 - A verdict names the checks that its pick misses, even in a case that was saved before there were
   checks. Such a case marks none, so that progress opens with all four untested, and no sign-off.
+- Every audit's decisions would catch all eight faulty methods, so that any could be a sound
+  colleague's. Each has a release in a decision's own minute, and a fair one from the evening.
+- The first audit is dealt when Audit is first opened. A result stays there until the next is asked
+  for. If another tab has just changed a choice, Hand in shows that choice and hands in nothing.
+- A case that was dealt before an audit stays as it is, so rule 4 goes by the counts at its dealing.
 
 ## The rules
 
@@ -144,19 +160,21 @@ code, such as a version's value and its release time, and those are only tested.
   that gap has just been passed, the case counts toward another. An analyst with no open slips is
   sent to a gap that isn't cleared, while there is one.
 - Following one habit, as `Habit.reads` models it, never gives another habit the second open slip
-  that makes a blind spot. It can give it a first.
+  that makes a blind spot. It can give it a first. That goes by the slips that were open when the
+  case was dealt.
 - A second answer to a case, or an answer to one that has gone, changes nothing. Nor does asking for
   the next case before answering. The last 100 answers are kept, in order, and an answered case has
   its own answer.
-- The page only saves by answering, moving on or starting over, and only starts over after a yes in
-  a dialog. This rests on Stet's experimental model of a page. What each of the three saves is only
-  tested.
+- The page only saves by answering, moving on or starting over, and by dealing an audit, choosing in
+  it or handing it in. It only starts over after a yes in a dialog. This rests on Stet's experimental
+  model of a page. What each of the six saves is only tested.
 
 **Checks and the sign-off**
 
 - From a new drill, an analyst who always takes one of the four shortcuts, as `Check.shortcut_pick`
   models it, is never signed off.
-- From a new drill, an analyst who answers every case rightly is signed off within 16 cases.
+- From a new drill, an analyst who answers every case rightly, and hands in no audit, is signed off
+  within 16 cases.
 - A check is only passed by a right answer in a case that tests it. Which cases test it, and the
   sign-off, follow rule 7.
 - An answer marks the checks as rule 8 says, going by that model for a shortcut's own pick. A
@@ -164,6 +182,25 @@ code, such as a version's value and its release time, and those are only tested.
 - Once a senior's gaps are cleared, each new case tests a check that isn't passed, while there is
   one. Whoever clears the gaps is a senior, unless their save was edited. Such a case is found by
   drawing ordinary ones until one tests the check, so that rule is checked on every call.
+
+**An audit**
+
+- Exactly one of the nine methods, as `Method.pick` models them, gives all six values in a
+  colleague's table. In an audit that's dealt, each faulty one would give a wrong value, and the rows
+  follow rule 10. An audit is found by drawing until one fits, so these are checked on every call.
+- An audit passes exactly when all six values follow rule 1 and the method is right. So it never
+  passes with a value from the future or another period, or one that passes over a release that was
+  out. That a row which is kept holds the colleague's value is only tested.
+- An audit never clears a gap or brings one nearer, passes a check, raises a rank or brings a
+  sign-off. With six right values it changes no habit or check, whichever method is named.
+- Handing one in counts slips and misses checks as rule 14 says, and leaves the drill's case and its
+  counts of answers alone. Its slips are later than any before them, and the drill's next is later
+  still.
+- None is dealt before 8 right answers, or while one is open. A new one has nothing chosen, and a
+  choice leaves the other six alone. Handing in changes nothing until all seven are made, or if the
+  audit is no longer the open one. The drill's answers never change an audit.
+- Each audit that's handed in is counted once, and the last 20 are kept in order. An analyst is an
+  auditor exactly while they're signed off and the last three passed.
 
 **The backtest**
 
@@ -180,12 +217,19 @@ of answers, and each decision has to catch its habit. That last check is wider t
 allows any time up to 16:00 on the day of an evening release. The counts of slips and of right
 answers aren't checked against the past cases.
 
+A saved audit has to have a table that only its own method gives, decisions that catch their habits,
+and choices from its own records. The audits that are kept have to be numbered up to their count, but
+the count of passes isn't checked against them. So a change to how a habit or a shortcut is modeled
+could make a save with audits unreadable.
+
 ## What's only tested
 
 - That inventing a case always finishes without a panic, on a trading day. That includes the draws
   for a check, of which the rarest, Same minute, takes 36 on average.
-- That each shortcut's model picks what an analyst would from the printed records.
-- That a save from before the checks opens intact, and takes at most four more right answers.
+- That inventing an audit always finishes, and that each method comes about as often as the next.
+- That each shortcut's model, and each method's, picks what an analyst would from the printed records.
+- That a save from before the checks opens intact, and takes at most four more right answers. One from
+  before the audits opens intact too, with its sign-off.
 - That the instructive cases come up among the ordinary ones: a release in the decision's own
   minute, which only seniors meet, a fair release from the same day, and a vendor's clock that
   matters. So is the variety of the cases, and that a senior's records are shuffled.
@@ -196,17 +240,19 @@ answers aren't checked against the past cases.
 - The peeking backtests' profits, and that the idea has no edge, which is an average over 40
   histories.
 - All that the page draws and saves. In site/src/reader.tests, an analyst who has only the screen
-  works out 40 invented cases, and tries every pick. Other page tests read back the counts, the
-  history and the positions in the drawings. They try the keys, a reload, tabs that race, storage
-  that's damaged or full, and a small phone.
+  works out 40 invented cases, and tries every pick. They also pass two audits of each method. Other
+  page tests read back the counts, the history, an audit's result and the positions in the drawings.
+  They try the keys, a reload, tabs that race, storage that's damaged or full, and a small phone.
 
 ## The code
 
 site/src/rules has the rules, with no vars or views. Begin with timeline.stet, habits.stet,
-checks.stet and drill.stet, and see sign_off.stet for the claims about whole drills. site/src/views
-draws them, and site/src/session.stet saves the drill.
+checks.stet and drill.stet, and see sign_off.stet for the claims about whole drills. For audits, read
+audit.stet, report.stet and audits.stet. site/src/views draws them, and site/src/session.stet saves
+the drill, which holds the audits too.
 
-The page uses Stet's look, data tables, tabs, dialogs, shortcuts and icons. It leaves out three parts
+The page uses Stet's look, data tables, tabs, dialogs, shortcuts and icons. It leaves out four parts
 that might seem to fit. extra/zoomable would have to zoom in thousands of times to show five minutes
 in a year, so the decision's day has its own close-up. widgets/range_slider has two thumbs, and a
 moment needs one. widgets/tooltips isn't needed, since every mark on a timeline has its label.
+widgets/menus has a select for options that need markup, and an audit's are plain values.
