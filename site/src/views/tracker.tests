@@ -4,6 +4,7 @@ import ../pages {
   saved_drill, text_of,
 }
 import ../rules/samples { close_call, only_the_last_quarter, revision_day }
+import ../rules/shortcuts { Shortcut }
 
 with test_tabs
 
@@ -110,8 +111,19 @@ test "a wrong period ends a run and the sign-off, until that gap and its check a
   pick_another_period(tab)
   expect tab.texts(css(".run")).sorted() == ["Cleared", "Cleared", "Cleared", "Under way"]
 
-  // One of these three cases also tests the right period.
+  var was_tested = false
   for _ in 0..3 {
+    expect signs_of_sign_off(tab) == [false, false, false]
+    tab.click("Next case")
+    question = saved_drill(tab).case.question
+    if Shortcut.any_period.pick(question) != question.answer() { was_tested = true }
+    answer_rightly(tab)
+  }
+
+  // If none of those three happened to test the right period, it takes just one more case.
+  if not was_tested {
+    expect text_of(tab, ".tracker > p")
+      == "What's left for a sign-off: pass the Right period check."
     expect signs_of_sign_off(tab) == [false, false, false]
     tab.click("Next case")
     answer_rightly(tab)
