@@ -22,12 +22,10 @@ are experimental. It has only been tried in Chromium.
 
 ## Questions for the owner
 
-- When several rows of an audit name one habit, which row places its slip? For now it's the last, as
-  it would be if the rows were answered in turn.
-- If the drill's last answer was right in the very gap where an audit then finds a slip, should the
-  next case still be mixed in from another gap? For now it is, as rule 4 says.
-- Should an audit's vendor ever keep the exchange's clock? For now it never does. Vendor's clock would
-  then give the sound table, so neither could be dealt, and the clock would tell that a row is wrong.
+- How should a saved timeline write two revenues that round to the same million, such as $395.7m and
+  $395.8m? As $396m twice, a right pick would look just like a wrong one, against rule 2. So for now
+  those values keep their tenths, and the rest of their timeline is in whole millions. Most revenue
+  timelines that were saved before have such a pair, and no new one does.
 
 ## What the owner has decided
 
@@ -37,6 +35,10 @@ are experimental. It has only been tried in Chromium.
 - A value from the wrong period ends a run and costs a sign-off, since any wrong value spoils a
   backtest. It isn't a fifth habit.
 - A sign-off needs a case in which the vendor's clock matters (rule 7).
+- When several rows of an audit name one habit, the last of them places its slip.
+- A right answer in the drill is still followed by a mixed-in case (rule 4), whatever an audit finds
+  in between.
+- An audit's vendor never keeps the exchange's clock.
 
 ## Where the spec was silent
 
@@ -61,7 +63,8 @@ are experimental. It has only been tried in Chromium.
 
 1. The right answer is the latest version released for the requested period before the decision, or
    nothing if there was none.
-2. Every version on a timeline has a different value, so a wrong pick identifies its source.
+2. Every version on a timeline has a different value, and is written differently, so a wrong pick
+   identifies its source.
 3. Each habit has a gap, in which it gives the wrong answer, and every decision is inside a gap.
 
    | Habit | Its gap |
@@ -99,6 +102,11 @@ Each period has three versions. After 4 right answers the records cover three pe
 two. After 8 they're shuffled, and may be stamped on another clock than the exchange's, which is
 open from 09:30 to 16:00.
 
+Revenue is written in whole millions: the nearest, with a half going up. New timelines are invented in
+whole millions. Older ones were saved in tenths, and a value there keeps its tenth only if another on
+its timeline rounds to the same million. The other figures keep all their digits. A value is written
+the same way wherever its case or audit shows it.
+
 ## The rules of an audit
 
 10. Audits open at the senior's rank. One has a senior's vendor records and a colleague's table of
@@ -108,7 +116,8 @@ open from 09:30 to 16:00.
     habit or a shortcut. Exactly one of the nine gives all six values in the table.
 12. The analyst keeps each value, or replaces it with any record's or with nothing, and names the
     method. Nothing begins chosen, and choices can be changed until the audit is handed in. That
-    takes all seven, and until then nothing tells which rows are wrong, or how many.
+    takes all seven, and until then nothing tells which rows are wrong, or how many. A line beside
+    Hand in warns that a wrong value counts against the analyst, and can cost a sign-off.
 13. An audit is handed in once, and can't be skipped. It passes if all six values follow rule 1 and
     the method is right, so never while it holds a value that wasn't the one known at its decision.
 14. Each value that's handed in is judged as that pick would be in the drill. A habit that's named
