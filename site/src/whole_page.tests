@@ -114,6 +114,17 @@ test "an audit fits a small phone, and each row brings up the records under its 
   expect text_of(tab, ".at-hand .clock-note, .at-hand td") == records
 }
 
+test "the warning is beside Hand in, on a small phone as on a laptop" {
+  set_time_limit(120s)
+  tab = open_audit(:sound)
+  width = each(320, 1280)
+  tab.resize(width, 640)
+  (warning, button) = (tab.bounding_box(css("#stakes")), tab.bounding_box("Hand in"))
+  expect 0.0 <= warning.x and warning.x + warning.width <= button.x
+  expect button.x + button.width <= F64(width)
+  expect warning.y < button.y + button.height and button.y < warning.y + warning.height
+}
+
 test "on a small laptop, the colleague's table fits beside the records" {
   set_time_limit(120s)
   tab = resume(with_crowded_audit())

@@ -10,6 +10,7 @@ select { width: 7.5rem }
 
 footer { display: flex; align-items: center; justify-content: space-between; gap: 1rem }
 footer button { flex: none }
+#stakes { color: var(--muted-foreground); font-size: 0.9rem }
 
 /* Beside the records, a small laptop has just enough room for the five columns. */
 @media (62rem < width < 72rem) {

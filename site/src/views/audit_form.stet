@@ -80,10 +80,13 @@ pub view AuditForm(draft: Draft, on.choose: Finding, on.hand_in) {
     </section>
     <Methods named={draft.named} on.name={on.choose(:method(value))}/>
     <footer>
-      <p id="missing" role="status">{what_is_missing(draft)}</p>
+      <div>
+        <p id="missing" role="status">{what_is_missing(draft)}</p>
+        <p id="stakes">"A wrong value counts against you, and can cost you a sign-off."</p>
+      </div>
       <button
         class="primary"
-        aria-describedby="missing"
+        aria-describedby="missing stakes"
         disabled={draft.finished() is none}
         on.click={on.hand_in()}
       >

@@ -74,6 +74,24 @@ test "nothing begins chosen, and the page says what's missing until all seven ar
   expect text_of(tab, "#missing") == "All seven choices are made." and tab.is_enabled("Hand in")
 }
 
+test "the warning beside Hand in reads the same whether the choices are right, wrong or unmade" {
+  warning = "A wrong value counts against you, and can cost you a sign-off."
+  tab = open_audit(:after_close)
+  expect tab.is_visible(warning)
+    and tab.attribute("Hand in", "aria-describedby") == "missing stakes"
+
+  for row in 1..=6 { tab.type("Row {row}", "Keep it") }
+  name_method(tab, "Sound")
+  expect text_of(tab, ".work footer p") == "All seven choices are made. | {warning}"
+
+  tab.type("Row 2", "$1.42")
+  tab.type("Row 6", "$1.61")
+  name_method(tab, "After the close")
+  expect text_of(tab, ".work footer p") == "All seven choices are made. | {warning}"
+  tab.click("Hand in")
+  expect text_of(tab, "h2") == "The audit passes."
+}
+
 test "before it's handed in, only the values that were used tell one colleague from another" {
   screens = Method.all.map(method => {
     tab = open_audit(method)
