@@ -3,6 +3,7 @@ import json
 import test_tabs { BrowserTab, css, open_blank_tab }
 import ./rules/auditors { after_right_answers, with_sample_audit }
 import ./rules/drill { Case, Drill }
+import ./rules/feedback { show_pick }
 import ./rules/methods { Method }
 import ./rules/question { Question }
 import ./rules/timeline { Version }
@@ -48,7 +49,7 @@ pub fn saved_drill(tab: BrowserTab) -> Drill {
 pub fn answer_rightly(tab: BrowserTab) {
   question = saved_drill(tab).case.question
   match question.answer() {
-    some(value) => tab.click(question.metric.unit.show(value))
+    some(value) => tab.click(show_pick(question, value))
     none => tab.click("Nothing had been published yet")
   }
 }
@@ -56,13 +57,13 @@ pub fn answer_rightly(tab: BrowserTab) {
 pub fn pick_another_period(tab: BrowserTab) {
   question = saved_drill(tab).case.question
   other = Version { period: if question.asked == 0 { 1 } else { 0 }, stage: :first }
-  tab.click(question.metric.unit.show(question.timeline.value(other)))
+  tab.click(show_pick(question, question.timeline.value(other)))
 }
 
 pub fn pick_final_revision(tab: BrowserTab) {
   question = saved_drill(tab).case.question
   value = question.timeline.value(Version { period: question.asked, stage: :final })
-  tab.click(question.metric.unit.show(value))
+  tab.click(show_pick(question, value))
 }
 
 // Opens Audit for an analyst who's signed off, on the sample worksheet.

@@ -3,19 +3,15 @@ import test_tabs { BrowserTab, css, open_tab }
 import ./pages {
   choices_of, hand_in_with, open_audit, open_on, pick_final_revision, resume, text_of,
 }
-import ./rules/auditors { after_right_answers, do_audit, draft_of }
+import ./rules/auditors { after_right_answers, do_audit, with_sample_audit }
 import ./rules/drill { Drill }
-import ./rules/invent { invent_question }
 import ./rules/question { Question }
-import ./rules/samples { revision_day }
+import ./rules/samples { crowded_revenue, revision_day }
 
 with test_tabs
 
-// Revenue has the longest values, and a senior has the most records.
-fn crowded_question() -> Question {
-  questions = List.filled_by(60, seed => invent_question(:after_close, :senior, seed))
-  questions.first_where(question => question.metric == :revenue) else panic("no revenue")
-}
+// Revenue that keeps its tenths has the longest values, and a senior has the most records.
+fn crowded_question() -> Question { crowded_revenue().question(5) }
 
 test "every screen fits a small phone, and so does every button in the records" {
   set_time_limit(120s)
@@ -68,13 +64,7 @@ test "a reopened case's records fit a small phone" {
 }
 
 fn with_crowded_audit() -> Drill {
-  drills = List.filled_by(30, seed => {
-    var drill = after_right_answers(8)
-    drill.deal_audit(seed)
-    drill
-  })
-
-  drills.first_where(it => draft_of(it).audit.sheet.metric == :revenue) else panic("no revenue")
+  with_sample_audit(after_right_answers(8), :after_close, sheet: crowded_revenue())
 }
 
 test "an audit fits a small phone, and each row brings up the records under its decision" {

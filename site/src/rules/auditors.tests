@@ -1,10 +1,10 @@
 // Drills with audits in them, which several files' tests share.
 import json
-import ./audit { Audit }
+import ./audit { Audit, Worksheet }
 import ./drill { Drill }
 import ./methods { Method }
 import ./report { Choice, Draft }
-import ./samples { audit_of }
+import ./samples { worksheet }
 
 pub fn answer_cases(edit drill: Drill, cases: Size) {
   for _ in 0..cases {
@@ -20,11 +20,11 @@ pub fn after_right_answers(cases: Size) -> Drill {
 }
 
 // The next audit is on the sample worksheet, as if it had been dealt.
-pub fn with_sample_audit(drill: Drill, method: Method) -> Drill {
+pub fn with_sample_audit(drill: Drill, method: Method, sheet: Worksheet = worksheet()) -> Drill {
   var dealt = copy drill
   dealt.deal_audit(0)
   invented = draft_of(dealt).audit
-  sample = json.encode(audit_of(method, number: invented.number))
+  sample = json.encode(Audit { number: invented.number, sheet, method })
   json.decode<Drill>(json.encode(dealt).replace(json.encode(invented), sample))
 }
 

@@ -10,7 +10,7 @@ import ./question { Question }
 import ./timeline { Stage, Version }
 
 pub fn show_pick(question: Question, pick: Int?) -> Text {
-  question.metric.unit.show(pick else return "Nothing")
+  question.metric.unit.show(pick else return "Nothing", question.timeline.all_values())
 }
 
 fn picked_version(attempt: Attempt) -> Version? {

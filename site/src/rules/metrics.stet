@@ -47,17 +47,37 @@ pub fn Metric.publishers(self) -> List<Text> {
   }
 }
 
-// No digit is dropped, so values that differ also look different.
-pub fn Unit.show(self, value: Int) -> Text {
-  scale = Int(10).pow(@decimals)
-  sign = if value < 0 { "−" } else { "" }
-  fraction = if @decimals == 0 { "" } else { ".{(value.abs() % scale).zero_pad(@decimals)}" }
-  "{sign}{@prefix}{value.abs() / scale}{fraction}{@suffix}"
+// `among` has the values on the same timeline. Revenue is written in whole millions, except where
+// two of them would then look the same, and a wrong pick could pass for the right one.
+pub fn Unit.show(self, value: Int, among: [Int]) -> Text {
+  if self == :millions and not shares_a_million(value, among) {
+    return @write(nearest_million(value), 0)
+  }
+
+  @write(value, @decimals)
 }
 
-pub proof fn values_that_differ_look_different(unit: Unit, one: Int, other: Int) {
-  require one != other
-  claim unit.show(one) != unit.show(other)
+fn Unit.write(self, digits: Int, decimals: Int) -> Text {
+  scale = Int(10).pow(decimals)
+  sign = if digits < 0 { "−" } else { "" }
+  fraction = if decimals == 0 { "" } else { ".{(digits.abs() % scale).zero_pad(decimals)}" }
+  "{sign}{@prefix}{digits.abs() / scale}{fraction}{@suffix}"
+}
+
+// A half goes up.
+fn nearest_million(tenths: Int) -> Int {
+  claim 10 * result - 5 <= tenths < 10 * result + 5
+
+  tenths.floor_div(10) + (if tenths.floor_mod(10) >= 5 { 1 } else { 0 })
+}
+
+fn shares_a_million(tenths: Int, among: [Int]) -> Bool {
+  among.any(other => other != tenths and nearest_million(other) == nearest_million(tenths))
+}
+
+pub proof fn values_that_differ_look_different(unit: Unit, among: [Int], one: Int, other: Int) {
+  require one != other and among.has(one) and among.has(other)
+  claim unit.show(one, among) != unit.show(other, among)
 }
 
 // As in "Q1 2019" or "Mar 2019".

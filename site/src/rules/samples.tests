@@ -121,6 +121,17 @@ pub fn worksheet(vendor_offset: Int = 5) -> Worksheet {
   }
 }
 
+// The same decisions on revenue that was saved in tenths. All nine values keep them, since each
+// rounds to the same million as another.
+pub fn crowded_revenue() -> Worksheet {
+  values = [8883, 8884, 8882, 8885, 8886, 8894, 8880, 8888, 8889]
+  Worksheet {
+    ..worksheet(),
+    metric: :revenue,
+    timeline: Timeline(worksheet().timeline.periods, values),
+  }
+}
+
 pub fn audit_of(method: Method, number: Size = 1) -> Audit {
   Audit { number, sheet: worksheet(), method }
 }

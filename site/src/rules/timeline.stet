@@ -116,6 +116,8 @@ pub fn Timeline.value(self, version: Version) -> Int {
   @values[3 * version.period + Int(version.stage)]
 }
 
+pub fn Timeline.all_values(self) -> [Int] { @values }
+
 // A value names its version, since no other version on the timeline has it.
 pub fn Timeline.source_of(self, value: Int) -> Version? {
   claim if result is some(source) { source.period < @periods.size and @value(source) == value }
