@@ -33,7 +33,7 @@ pub fn invent_question(gap: Habit, rank: Rank, seed: Int, is_clear_cut: Bool = f
   Question {
     publisher: one_of(metric.publishers(), edit rng),
     metric,
-    timeline: Timeline(periods, invent_values(metric, periods.size, edit rng)),
+    timeline: invent_timeline(metric, periods, edit rng),
     asked,
     decision,
     gap,
@@ -80,12 +80,15 @@ pub fn release_after(day: Day, usual_wait: Int, edit rng: Rng) -> Stamp {
 }
 
 // The figure takes a step up or down with each version, so no value stands out as the answer.
-pub fn invent_values(metric: Metric, periods: Size, edit rng: Rng) -> List<Int> {
-  var values = List<Int>(), value = rng.between(metric.low, metric.high)
-  for _ in 0..3 * periods {
-    values.push(value)
-    value += rng.between(1, metric.swing) * one_of([-1, 1], edit rng)
+pub fn invent_timeline(metric: Metric, periods: [Period], edit rng: Rng) -> Timeline {
+  claim result.periods == periods
+
+  step = metric.unit.step()
+  var levels = List<Int>(), level = rng.between(metric.low / step, metric.high / step)
+  for _ in 0..3 * periods.size {
+    levels.push(level)
+    level += rng.between(1, metric.swing / step) * one_of([-1, 1], edit rng)
   }
 
-  values
+  Timeline(periods, levels).scaled(step)
 }

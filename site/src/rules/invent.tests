@@ -107,6 +107,16 @@ test "there are company reports and statistics, and each has its own kind of pub
   expect questions.all(it => it.publisher != "Statistics Veldmark" or it.metric.source != :company)
 }
 
+test "a new case's revenue is all in whole millions, and of the size that it always was" {
+  questions = sample(:final_revision, each(Rank.all)).filter(it => it.metric == :revenue)
+  expect questions.size >= 10
+  for question in questions {
+    values = question.timeline.all_values()
+    expect 900 <= values[0] <= 8500
+    expect values.all(value => show_pick(question, value) == "${value / 10}m")
+  }
+}
+
 test "revisions go down as well as up, so the size of a value doesn't tell its version" {
   raised = sample(:final_revision, :trainee).count(question => {
     values = Stage.all.map(stage => question.timeline.value(Version { period: 0, stage }))

@@ -3,13 +3,13 @@ import random { Rng }
 import ./audit { Audit, Row, Worksheet, row_count }
 import ./calendar { Stamp }
 import ./habits { Habit, tells_habits_apart }
-import ./invent { invent_periods, invent_values, vendor_clocks }
+import ./invent { invent_periods, invent_timeline, vendor_clocks }
 import ./methods { Method }
 import ./metrics { Metric }
 import ./placing {
   in_the_minute_of_a_release, just_after_an_evening_release, one_of, place_decision,
 }
-import ./timeline { Period, Timeline }
+import ./timeline { Period }
 
 // The method is drawn first, so that each is as likely as the next. Its worksheet has to suit a
 // sound colleague too, or the records and the decisions alone would tell that some row is wrong.
@@ -57,7 +57,7 @@ fn draw_worksheet(edit rng: Rng) -> Worksheet? {
   Worksheet {
     publisher: one_of(metric.publishers(), edit rng),
     metric,
-    timeline: Timeline(periods, invent_values(metric, periods.size, edit rng)),
+    timeline: invent_timeline(metric, periods, edit rng),
     vendor_offset: one_of(vendor_clocks, edit rng),
     rows,
   }

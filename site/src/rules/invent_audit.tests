@@ -1,4 +1,5 @@
 import ./calendar { is_trading_day }
+import ./feedback { show_pick }
 import ./question { Question }
 import ./shortcuts { Shortcut }
 import ./timeline { Stage, Version }
@@ -52,6 +53,16 @@ test "the rows are in time order on trading days, and cover two periods and all 
     wrong = picks.filter(pick => pick != picks[0])
     expect Set.of(wrong).size == wrong.size and picks[1 + Int(row.gap)] != picks[0]
     expect is_trading_day(row.decision.day)
+  }
+}
+
+test "a new audit's revenue is all in whole millions" {
+  sheets =
+    List.filled_by(80, seed => invent_audit(1, seed).sheet).filter(it => it.metric == :revenue)
+  expect sheets.size >= 5
+  for sheet in sheets {
+    values = sheet.timeline.all_values()
+    expect values.all(value => show_pick(sheet.question(0), value) == "${value / 10}m")
   }
 }
 

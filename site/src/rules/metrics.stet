@@ -47,6 +47,12 @@ pub fn Metric.publishers(self) -> List<Text> {
   }
 }
 
+// A new value is a multiple of this. Revenue is saved in tenths, but is invented in whole millions,
+// so that no two values on a new timeline round to the same one.
+pub fn Unit.step(self) -> Int {
+  if self == :millions { 10 } else { 1 }
+}
+
 // `among` has the values on the same timeline. Revenue is written in whole millions, except where
 // two of them would then look the same, and a wrong pick could pass for the right one.
 pub fn Unit.show(self, value: Int, among: [Int]) -> Text {

@@ -99,6 +99,13 @@ pub fn Timeline.new(periods: [Period], wanted: [Int]) -> Timeline {
   Timeline { periods, values }
 }
 
+pub fn Timeline.scaled(self, factor: Int) -> Timeline {
+  require factor > 0
+  claim result.periods == @periods
+
+  Timeline { periods: @periods, values: @values.map(value => value * factor) }
+}
+
 pub fn Timeline.versions(self) -> List<Version> {
   claim result.size == 3 * @periods.size
   claim every period in 0..@periods.size {
