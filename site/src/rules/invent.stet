@@ -19,6 +19,7 @@ pub const vendor_clocks: [ClockOffset; 5] = [-3, -3, -1, 0, 5]
 pub fn invent_question(gap: Habit, rank: Rank, seed: Int, is_clear_cut: Bool = false) -> Question {
   claim result.gap == gap and result.rank == rank and result.is_in_gap()
   claim result.timeline.periods.size == if rank == :trainee { 2 } else { 3 }
+  claim if result.metric == :revenue { result.timeline.is_in_steps_of(10) }
   claim rank == :senior or result.vendor_offset == 0
   claim if is_clear_cut or rank == :trainee or gap != :after_close {
     tells_habits_apart(result.period(), result.decision)
@@ -46,6 +47,7 @@ pub fn invent_question(gap: Habit, rank: Rank, seed: Int, is_clear_cut: Bool = f
 // rarest kind comes about once in 36 draws.
 pub fn invent_test_of(check: Check, seed: Int) -> Question {
   claim check.is_tested_by(result) and result.is_in_gap() and result.rank == :senior
+  claim if result.metric == :revenue { result.timeline.is_in_steps_of(10) }
 
   var rng = random.new(seed)
   loop {
@@ -82,6 +84,7 @@ pub fn release_after(day: Day, usual_wait: Int, edit rng: Rng) -> Stamp {
 // The figure takes a step up or down with each version, so no value stands out as the answer.
 pub fn invent_timeline(metric: Metric, periods: [Period], edit rng: Rng) -> Timeline {
   claim result.periods == periods
+  claim if metric == :revenue { result.is_in_steps_of(10) }
 
   step = metric.unit.step()
   var levels = List<Int>(), level = rng.between(metric.low / step, metric.high / step)

@@ -16,6 +16,7 @@ import ./timeline { Period }
 pub fn invent_audit(number: Size, seed: Int) -> Audit {
   spec sheet = result.sheet
   claim result.number == number and sheet.timeline.periods.size == 3
+  claim if sheet.metric == :revenue { sheet.timeline.is_in_steps_of(10) }
   claim every index in 1..6 {
     sheet.rows[index - 1].decision.is_before(sheet.rows[index].decision)
   }

@@ -56,6 +56,16 @@ pub fn Unit.step(self) -> Int {
 // `among` has the values on the same timeline. Revenue is written in whole millions, except where
 // two of them would then look the same, and a wrong pick could pass for the right one.
 pub fn Unit.show(self, value: Int, among: [Int]) -> Text {
+  spec millions = (value + 5) / 10
+  spec is_alone = every other in among {
+    other == value or other < 10 * millions - 5 or other >= 10 * millions + 5
+  }
+
+  claim if self == :millions and value >= 0 and is_alone { result == "${millions}m" }
+  claim if self == :millions and value >= 0 and not is_alone {
+    result == "${value / 10}.{value % 10}m"
+  }
+
   if self == :millions and not shares_a_million(value, among) {
     return @write(nearest_million(value), 0)
   }

@@ -101,9 +101,13 @@ pub fn Timeline.new(periods: [Period], wanted: [Int]) -> Timeline {
 
 pub fn Timeline.scaled(self, factor: Int) -> Timeline {
   require factor > 0
-  claim result.periods == @periods
+  claim result.periods == @periods and result.is_in_steps_of(factor)
 
   Timeline { periods: @periods, values: @values.map(value => value * factor) }
+}
+
+pub spec fn Timeline.is_in_steps_of(self, step: Int) -> Bool {
+  every value in @values { value % step == 0 }
 }
 
 pub fn Timeline.versions(self) -> List<Version> {
