@@ -141,6 +141,9 @@ code, such as a version's value and its release time, and those are only tested.
 - The answer follows rule 1, and nothing that's released at or after the decision can change it.
 - No two versions on a timeline have the same value, or are written out the same. Each value leads
   back to its own version.
+- Revenue that isn't negative is written to the nearest million, with a half going up, or with its
+  tenth exactly when another value on its timeline rounds to the same million. In a case or an audit
+  that's newly invented, every revenue is a whole number of millions, so none needs its tenth.
 - The records list every version once, and any of them can be picked. Each digit is bound to the
   value in its own row.
 - Every decision that's dealt is inside the gap that it counts toward. After the close, that's from
@@ -238,7 +241,8 @@ could make a save with audits unreadable.
 - That inventing an audit always finishes, and that each method comes about as often as the next.
 - That each shortcut's model, and each method's, picks what an analyst would from the printed records.
 - That a save from before the checks opens intact, and takes at most four more right answers. One from
-  before the audits opens intact too, with its sign-off.
+  before the audits opens intact too, with its sign-off, and so does one with revenue in tenths.
+- That every screen writes a value the same way, and how the figures other than revenue are written.
 - That the instructive cases come up among the ordinary ones: a release in the decision's own
   minute, which only seniors meet, a fair release from the same day, and a vendor's clock that
   matters. So is the variety of the cases, and that a senior's records are shuffled.
