@@ -132,9 +132,15 @@ the same way wherever its case or audit shows it.
 
 ## What's proved
 
-These hold for every input, whenever the call returns. They're about the values that the page is
-given to draw, and no proof says what it draws. The claims share a few one-line lookups with the
-code, such as a version's value and its release time, and those are only tested.
+These hold for every input, as long as the code finishes without a panic. Three things that they rest
+on are only tested:
+
+- What the page shows and saves. That includes the dates that it prints, and the sentences that give
+  the answer and trace a wrong value.
+- The models of the habits and shortcuts. Below, to follow a habit, a shortcut or a method is to pick
+  what the program's model of it picks.
+- A few one-line lookups that the claims share with the code, such as a version's value and its
+  release time.
 
 **A case**
 
@@ -144,8 +150,8 @@ code, such as a version's value and its release time, and those are only tested.
 - Revenue that isn't negative is written to the nearest million, with a half going up, or with its
   tenth exactly when another value on its timeline rounds to the same million. In a case or an audit
   that's newly invented, every revenue is a whole number of millions, so none needs its tenth.
-- The records list every version once, and any of them can be picked. Each digit is bound to the
-  value in its own row.
+- The records list every version once, and any of them can be picked. The keys 1 to 9 each stand for
+  the value in their own row.
 - Every decision that's dealt is inside the gap that it counts toward. After the close, that's from
   15:55 to 16:00, on the day of a release at 16:00 or later.
 - A case has the rank that 4 or 8 right answers have earned, and that rank's number of periods. Only
@@ -158,8 +164,8 @@ code, such as a version's value and its release time, and those are only tested.
 - A pick from the requested period is called a peek exactly when it wasn't out yet, whatever the
   vendor's clock. It's "after the close" if it came out on the decision's day. Otherwise it's
   "period's end" for a first release, and "final revision" for the rest.
-- An analyst who follows a habit, as `Habit.reads` models it, is always wrong in that habit's gap,
-  and that habit is the one named. In a trainee's case, it's the one named for any slip it leads to.
+- An analyst who follows a habit is always wrong in that habit's gap, and that habit is the one
+  named. In a trainee's case, a habit's wrong pick is never put down to another, whatever the gap.
 - The headline says "from after the close" exactly when the pick is a peek, for the requested
   period, at a release from after 16:00 on the decision's day.
 
@@ -168,12 +174,12 @@ code, such as a version's value and its release time, and those are only tested.
 - An answer counts toward its own case's gap, and a slip against the habit that its verdict names.
   Only a third right answer in a row in a habit's own gap removes its slips. Blind spots follow
   rule 5.
-- The next decision is in the gap with the most open slips, with a tie going to the latest slip. If
-  that gap has just been passed, the case counts toward another. An analyst with no open slips is
-  sent to a gap that isn't cleared, while there is one.
-- Following one habit, as `Habit.reads` models it, never gives another habit the second open slip
-  that makes a blind spot. It can give it a first. That goes by the slips that were open when the
-  case was dealt.
+- The next decision is in the gap with the most open slips, with a tie going to the latest slip.
+  Straight after a right answer in that gap, the case counts toward another. An analyst with no open
+  slips is sent to a gap that isn't cleared, while there is one.
+- If a habit has exactly one open slip when a case is dealt, following a different habit in that case
+  never gives it the second, which would make a blind spot. With no open slips, or with two or more,
+  a habit can be blamed for another's pick.
 - A second answer to a case, or an answer to one that has gone, changes nothing. Nor does asking for
   the next case before answering. The last 100 answers are kept, in order, and an answered case has
   its own answer.
@@ -183,26 +189,25 @@ code, such as a version's value and its release time, and those are only tested.
 
 **Checks and the sign-off**
 
-- From a new drill, an analyst who always takes one of the four shortcuts, as `Check.shortcut_pick`
-  models it, is never signed off.
+- From a new drill, an analyst who takes the same shortcut in every case is never signed off,
+  whichever of the four it is. Nothing is proved of one who takes it only now and then.
 - From a new drill, an analyst who answers every case rightly, and hands in no audit, is signed off
   within 16 cases.
 - A check is only passed by a right answer in a case that tests it. Which cases test it, and the
   sign-off, follow rule 7.
-- An answer marks the checks as rule 8 says, going by that model for a shortcut's own pick. A
-  verdict is given just the checks that its pick misses.
+- An answer marks the checks as rule 8 says. A verdict lists just the checks that its pick misses.
 - Once a senior's gaps are cleared, each new case tests a check that isn't passed, while there is
   one. Whoever clears the gaps is a senior, unless their save was edited. Such a case is found by
   drawing ordinary ones until one tests the check, so that rule is checked on every call.
 
 **An audit**
 
-- Exactly one of the nine methods, as `Method.pick` models them, gives all six values in a
-  colleague's table. In an audit that's dealt, each faulty one would give a wrong value, and the rows
-  follow rule 10. An audit is found by drawing until one fits, so these are checked on every call.
-- An audit passes exactly when all six values follow rule 1 and the method is right. So it never
-  passes with a value from the future or another period, or one that passes over a release that was
-  out. That a row which is kept holds the colleague's value is only tested.
+- Exactly one of the nine methods gives all six values in a colleague's table. In an audit that's
+  dealt, each faulty method would give a wrong value, and the rows follow rule 10. An audit is found
+  by drawing until one fits, so these are checked on every call.
+- An audit passes exactly when the six values that are marked follow rule 1 and the method is right.
+  So none of them is from the future or another period, or passes over a release that was out. That
+  the value marked in each row is the one that the analyst kept or put in is only tested.
 - An audit never clears a gap or brings one nearer, passes a check, raises a rank or brings a
   sign-off. With six right values it changes no habit or check, whichever method is named.
 - Handing one in counts slips and misses checks as rule 14 says, and leaves the drill's case and its
@@ -216,9 +221,9 @@ code, such as a version's value and its release time, and those are only tested.
 
 **The backtest**
 
-- Each day, the honest backtest gains what the latest version that was out before the close would
-  gain. Rewriting the figures that weren't out doesn't change that. The proof takes the market as
-  given, and doesn't cover the profits of the three that peek.
+- Each day, the honest backtest trades on the last quarter that has ended, using the latest version
+  that was out before the close. Rewriting the figures that weren't out doesn't change that day's
+  gain. The proof takes the market as given, and doesn't cover the profits of the three that peek.
 
 ## What's checked as the page runs
 
