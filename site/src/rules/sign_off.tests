@@ -53,3 +53,22 @@ test "after twelve right answers, each case catches a shortcut that none has cau
 
   expect uncaught.is_empty() and 12 <= drill.profile.answered <= 16
 }
+
+test "an analyst who only corrects a clock that's ahead is signed off in none of 400 drills" {
+  set_time_limit(120s)
+  var signed_off = 0
+  for seed in 0..400 {
+    var drill = Drill(seed), rng = random.new(seed)
+    while drill.profile.answered < 60 and not drill.profile.is_signed_off() {
+      question = drill.case.question
+      is_behind = question.vendor_offset < 0
+      pick = if is_behind { Shortcut.printed_times.pick(question) } else { question.answer() }
+      drill.answer(copy drill.case, pick)
+      drill.advance(rng.below(1_000_000_000))
+    }
+
+    if drill.profile.is_signed_off() { signed_off += 1 }
+  }
+
+  expect signed_off == 0
+}
