@@ -1,8 +1,11 @@
 // What a sign-off promises, proved of whole drills with any seeds. The page calls none of this.
+import ./audits { Finding }
 import ./checks { Check }
 import ./drill { Drill }
 import ./habits { Habit }
 import ./profile { Profile }
+import ./question { Question }
+import ./timeline { Version }
 
 // A new drill, after an analyst has taken the same shortcut in one case for each seed.
 pub fn play_with_shortcut(check: Check, first_seed: Size, seeds: [Size]) -> Drill {
@@ -17,6 +20,42 @@ pub fn play_with_shortcut(check: Check, first_seed: Size, seeds: [Size]) -> Dril
   }
 
   drill
+}
+
+// All that an analyst can do, short of starting over.
+pub type Step = answer(Int?) | advance(Size) | deal_audit(Size) | choose(Finding) | hand_in
+
+// A new drill, after any steps at all by an analyst who goes by the printed times in each case
+// whose vendor's clock is behind, and so uses releases from the future.
+pub fn play_trusting_slow_clocks(first_seed: Size, steps: [Step]) -> Drill {
+  claim not result.profile.is_signed_off()
+
+  var drill = Drill(first_seed)
+  for step in steps {
+    invariant drill.profile.mark(:vendor_clock) != :passed
+
+    case = copy drill.case
+    match step {
+      :answer(_) if case.question.vendor_offset < 0 => drill.answer(case, as_printed(case.question))
+      :answer(pick) => drill.answer(case, pick)
+      :advance(seed) => drill.advance(seed)
+      :deal_audit(seed) => drill.deal_audit(seed)
+      :choose(finding) =>
+        drill.choose_in_audit((copy drill.audits.draft else continue).audit, finding)
+      :hand_in => drill.hand_in_audit(copy drill.audits.draft else continue)
+    }
+  }
+
+  drill
+}
+
+// The requested period's last value that's printed before the decision. This doesn't call the
+// check's own model of the shortcut, which could share a mistake with the check.
+fn as_printed(question: Question) -> Int? {
+  stage = try question.period().latest(
+    released => released.in_minutes() + 60 * question.vendor_offset < question.decision.in_minutes()
+  )
+  question.timeline.value(Version { period: question.asked, stage })
 }
 
 // A new drill, after any picks at all. Only seniors are dealt a case for a check, and this shows
