@@ -34,7 +34,8 @@ are experimental. It has only been tried in Chromium.
   "after the close".
 - A value from the wrong period ends a run and costs a sign-off, since any wrong value spoils a
   backtest. It isn't a fifth habit.
-- A sign-off needs a case in which the vendor's clock matters (rule 7).
+- A sign-off needs a case in which the vendor's clock is behind, and matters (rule 7). Saved progress
+  keeps its marks and its sign-off, even if a clock that's ahead passed that check.
 - When several rows of an audit name one habit, the last of them places its slip.
 - A right answer in the drill is still followed by a mixed-in case (rule 4), whatever an audit finds
   in between.
@@ -58,6 +59,8 @@ are experimental. It has only been tried in Chromium.
 - The first audit is dealt when Audit is first opened. A result stays there until the next is asked
   for. If another tab has just changed a choice, Hand in shows that choice and hands in nothing.
 - A case that was dealt before an audit stays as it is, so rule 4 goes by the counts at its dealing.
+- A saved case that was dealt for Vendor's clock, on a clock that's ahead, stays too. A right answer
+  there doesn't pass the check, which then gets another case.
 
 ## The rules
 
@@ -81,22 +84,27 @@ are experimental. It has only been tried in Chromium.
    wrong period ends a run, but counts against no habit.
 6. A case takes one answer, and can't be skipped.
 7. A sign-off needs all four gaps cleared and all four checks passed. A case tests a check when its
-   shortcut gives a wrong answer there. It may test several, at any rank.
+   shortcut gives a wrong answer there, but a clock that's ahead never tests Vendor's clock. A case
+   may test several, at any rank.
 
    | Check | Its shortcut | A case tests it when |
    |-|-|-|
-   | Vendor's clock | taking the printed times as the exchange's | a release is printed on the wrong side of the decision |
+   | Vendor's clock | taking the printed times as the exchange's | that clock is behind, and a release that wasn't out is printed before the decision |
    | Same minute | using a release from the decision's own minute | there is one |
    | Evening release | passing over a release from 16:00 or later on the decision's day | one was out before the decision |
    | Right period | taking the newest record that was out, of any period | another period has one out that's strictly newer than the answer, or the answer is nothing and another has one out |
 
    The first three are about the requested period's releases.
 8. A check begins untested. A right answer passes every check that its case tests, and a shortcut's
-   own wrong pick misses its check, even if it had been passed. Any value from another period misses
-   Right period, in any case. Other answers leave a check as it was, and starting over erases it.
+   own wrong pick misses its check, on either clock, even if it had been passed. Any value from
+   another period misses Right period, in any case. Other answers leave a check as it was, and
+   starting over erases it.
 9. Checks aren't habits, and open slips and uncleared gaps decide the next case first. Once the gaps
    are cleared, each new case tests a check that isn't passed, while there is one. It's inside a gap
    and counts toward it, and why it was dealt is only said after the answer.
+
+A sign-off can miss a mistake that's only made in some cases, such as a shortcut that's taken now and
+then. It doesn't show that an analyst's backtests are sound.
 
 Each period has three versions. After 4 right answers the records cover three periods in place of
 two. After 8 they're shuffled, and may be stamped on another clock than the exchange's, which is
@@ -190,7 +198,10 @@ on are only tested:
 **Checks and the sign-off**
 
 - From a new drill, an analyst who takes the same shortcut in every case is never signed off,
-  whichever of the four it is. Nothing is proved of one who takes it only now and then.
+  whichever of the four it is.
+- Nor is one who takes the printed times as the exchange's whenever the vendor's clock is behind,
+  whatever they pick in other cases and in audits. Nothing is proved of other mistakes that are only
+  made in some cases.
 - From a new drill, an analyst who answers every case rightly, and hands in no audit, is signed off
   within 16 cases.
 - A check is only passed by a right answer in a case that tests it. Which cases test it, and the
@@ -246,7 +257,8 @@ could make a save with audits unreadable.
 - That inventing an audit always finishes, and that each method comes about as often as the next.
 - That each shortcut's model, and each method's, picks what an analyst would from the printed records.
 - That a save from before the checks opens intact, and takes at most four more right answers. One from
-  before the audits opens intact too, with its sign-off, and so does one with revenue in tenths.
+  before the audits opens intact too, with its sign-off, and so do one with revenue in tenths and one
+  whose Vendor's clock was passed on a clock that's ahead.
 - That every screen writes a value the same way, and how the figures other than revenue are written.
 - That the instructive cases come up among the ordinary ones: a release in the decision's own
   minute, which only seniors meet, a fair release from the same day, and a vendor's clock that

@@ -74,6 +74,8 @@ test "a verdict names each check that the pick misses, and says what to do inste
   (question, pick, said) = each(
     (revision_day((16, 5), (16, 0), vendor_offset: -3), "$1.31", "{clock}"),
     (revision_day((16, 5), (16, 0), vendor_offset: -3), "$1.36", Text()),
+    (revision_day((15, 50), (16, 0), vendor_offset: 5), "$1.42", "{clock}"),
+    (revision_day((15, 50), (16, 0), vendor_offset: 5), "$1.31", Text()),
     (revision_day((16, 0), (16, 0)), "$1.31", "{minute}"),
     (revision_day((16, 0), (16, 0)), "$1.42", Text()),
     (revision_day((16, 0), (16, 0), vendor_offset: -3), "$1.31", "{clock} | {minute}"),

@@ -6,6 +6,7 @@ import ./pages {
   saved_drill, text_of,
 }
 import ./rules/auditors { draft_of, hand_in }
+import ./rules/checks { Check }
 import ./rules/report { Choice }
 import ./rules/samples { close_call, day }
 
@@ -252,4 +253,20 @@ test "a sign-off from before the audits opens intact, with an audit ready" {
   expect tab.texts(css(".history td:first-child")) == List.filled_by(15, row => "{15 - row}")
   tab.click("Review case 1")
   expect tab.is_visible("Stale") and tab.count(css("dialog .records tbody tr")) == 6
+}
+
+// The page wrote this while a clock that's ahead could pass Vendor's clock, as one did here.
+const save_passed_ahead: Str = embed "save_passed_ahead.json"
+
+test "a sign-off that was earned on a clock that's ahead still stands" {
+  tab = open_tab("/")
+  tab.store(:local, "drill", save_passed_ahead)
+  tab.reload()
+  expect not saved_drill(tab).attempts.any(it => Check.vendor_clock.is_tested_by(it.case.question))
+  expect text_of(tab, ".check-mark") == "Passed | Passed | Passed | Passed"
+  expect text_of(tab, ".milestone b") == "Signed off."
+
+  tab.click("Next case")
+  answer_rightly(tab)
+  expect text_of(tab, ".milestone b") == "Signed off."
 }

@@ -24,7 +24,7 @@ pub fn Check.is_tested_by(self, question: Question) -> Bool {
   claim if self == :vendor_clock {
     result == any stage: Stage {
       printed = period.released(stage).in_minutes() + 60 * question.vendor_offset
-      (printed < decision.in_minutes()) != period.released(stage).is_before(decision)
+      printed < decision.in_minutes() and not period.released(stage).is_before(decision)
     }
   }
 
@@ -48,12 +48,14 @@ pub fn Check.is_tested_by(self, question: Question) -> Bool {
     }
   }
 
+  // A clock that's ahead only hides a fair release, so it can't show that an analyst won't peek.
+  if self == :vendor_clock and question.vendor_offset > 0 { return false }
   @shortcut_pick(question) != question.answer()
 }
 
 pub fn Check.is_missed_by(self, question: Question, pick: Int?) -> Bool {
   if self == :right_period { return question.judge(pick) == :wrong_period }
-  @is_tested_by(question) and pick == @shortcut_pick(question)
+  pick != question.answer() and pick == @shortcut_pick(question)
 }
 
 // The mark that a pick earns, or none if it leaves the check as it was.

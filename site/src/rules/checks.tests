@@ -22,10 +22,11 @@ test "a release after the close that's printed before it tests the vendor's cloc
   expect marks(question, none) == ""
 }
 
-test "a fair release that's printed after the decision tests the vendor's clock too" {
+test "a fair release that's printed after the decision can miss the vendor's clock, but not pass it" {
   question = revision_day((15, 50), (16, 0), vendor_offset: 5)
-  expect marks(question, 131) == "Vendor's clock passed"
+  expect marks(question, 131) == "" and question.judge(131) == :right
   expect marks(question, 142) == "Vendor's clock missed"
+    and question.judge(142) == :slip(:overcaution)
 }
 
 test "a release in the decision's own minute tests that check, and maybe the clock as well" {

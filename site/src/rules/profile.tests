@@ -111,6 +111,16 @@ test "one value in an audit can miss two checks" {
     == ["Too much caution: 1", "Vendor's clock missed", "Evening release missed"]
 }
 
+test "an audit's row on a clock that's ahead misses that check by the shortcut, and never passes it" {
+  // Row 5's release, $1.61, came out at 07:00, and is printed at 12:00.
+  expect open_items(after_audits([report_on(:vendor_clock, [(4, 149)], :vendor_clock)]))
+    == ["Too much caution: 1", "Vendor's clock missed"]
+
+  var profile = Profile()
+  profile.record_audit(report_on(:vendor_clock, [(4, 149), (5, 161)], :vendor_clock))
+  expect profile == Profile()
+}
+
 test "an audit's slips are the latest, in the order of the last rows that name them" {
   var profile = after([pass, pass, peek])
   profile.record_audit(report_on(:sound, [(1, 136), (3, 155)], :sound))

@@ -38,6 +38,7 @@ test "an analyst who's always right is signed off at a case from 12 to 16, and s
   expect 12 <= numbers[0] <= 16 and numbers.size == 101 - numbers[0]
 }
 
+// Going by the printed times only counts as caught on a clock that's behind.
 test "after twelve right answers, each case catches a shortcut that none has caught yet" (
   seed: u32,
 ) {
@@ -45,7 +46,10 @@ test "after twelve right answers, each case catches a shortcut that none has cau
   uncaught.extend(Shortcut.all)
   while not drill.profile.is_signed_off() {
     (case, before) = (copy drill.case, uncaught.size)
-    uncaught.retain(shortcut => shortcut.pick(case.question) == case.question.answer())
+    uncaught.retain(
+      shortcut => shortcut.pick(case.question) == case.question.answer()
+        or (shortcut == :printed_times and case.question.vendor_offset > 0)
+    )
     expect case.number <= 12 or uncaught.size < before
     drill.answer(case, case.question.answer())
     drill.advance(rng.below(1_000_000_000))
@@ -55,7 +59,6 @@ test "after twelve right answers, each case catches a shortcut that none has cau
 }
 
 test "an analyst who only corrects a clock that's ahead is signed off in none of 400 drills" {
-  set_time_limit(120s)
   var signed_off = 0
   for seed in 0..400 {
     var drill = Drill(seed), rng = random.new(seed)

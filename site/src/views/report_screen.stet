@@ -60,10 +60,7 @@ fn summary(profile: Profile) -> (Text, Text) {
   }
 
   if profile.is_signed_off() {
-    return (
-      "You're signed off.",
-      "You've cleared all four gaps and passed all four checks, so your backtests can be believed.",
-    )
+    return ("You're signed off.", "You've cleared all four gaps and passed all four checks.")
   }
 
   worst = profile.worst_habit() else return summary_without_slips(profile)

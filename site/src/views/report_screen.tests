@@ -3,7 +3,9 @@ import test_tabs { css, open_tab }
 import ../pages {
   answer_rightly, faultless_drill, open_on, pick_final_revision, resume, saved_drill, text_of,
 }
+import ../rules/drill { Drill }
 import ../rules/samples { close_call, only_the_last_quarter, revision_day }
+import ../rules/timeline { Stage }
 
 with test_tabs
 
@@ -123,6 +125,30 @@ test "with every gap cleared, the report says which check is left" {
   ]
   expect text_of(tab, ".left") == "What's left for a sign-off: pass the Same minute check."
   expect text_of(tab, ".check-mark") == "Passed | Untested | Passed | Passed"
+}
+
+test "a missed Vendor's clock is always made good on a clock that's behind" {
+  var drill = faultless_drill(16)
+  drill.answer(copy drill.case, drill.case.question.answer())
+  missed = json.decode<Drill>(json.encode(drill).replace(`["passed"`, `["missed"`))
+  for seed in 0..200 {
+    drill = copy missed
+    drill.advance(seed)
+    question = drill.case.question
+    expect question.vendor_offset < 0 and Stage.all.any(stage => {
+      released = question.period().released(stage)
+      not released.is_before(question.decision)
+        and question.on_vendor_clock(released).is_before(question.decision)
+    })
+  }
+
+  tab = resume(drill)
+  expect text_of(tab, ".check-mark") == "Missed | Passed | Passed | Passed"
+  answer_rightly(tab)
+  tab.click("Your habits")
+  expect tab.texts(css("hgroup > *"))[1..]
+    == ["You're signed off.", "You've cleared all four gaps and passed all four checks."]
+  expect not tab.screen().contains("can be believed")
 }
 
 test "starting over erases the checks" {

@@ -1,3 +1,4 @@
+import json
 import test_tabs { BrowserTab, css }
 import ../pages {
   answer_rightly, faultless_drill, open_on, pick_another_period, pick_final_revision, resume,
@@ -61,6 +62,18 @@ test "the tracker marks the checks that a pick passes or misses, and no others" 
     == "Vendor's clock Untested | Same minute Untested | Evening release Untested | Right period Untested"
   tab.click(pick)
   expect text_of(tab, ".check-mark") == marks
+}
+
+test "a right answer on a clock that's ahead leaves its check as it was, and the shortcut misses it" {
+  (was, pick) = (each("Untested", "Passed", "Missed"), each("$1.31", "$1.42"))
+  tab = open_on(revision_day((15, 50), (16, 0), vendor_offset: 5))
+  text = json.encode(saved_drill(tab))
+  tab.store(:local, "drill", text.replace(`["untested"`, "[\"{was.lower_ascii()}\""))
+  expect tab.texts(css(".check-mark"))[0] == was
+
+  tab.click(pick)
+  expect (tab.texts(css(".check-mark"))[0], tab.texts(css(".run"))[3])
+    == if pick == "$1.31" { (was, "Under way") } else { ("Missed", "One slip") }
 }
 
 test "the last check is said to be left, gets the next case, and brings a sign-off that lasts" {
