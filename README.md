@@ -103,6 +103,9 @@ are experimental. It has only been tried in Chromium.
    are cleared, each new case tests a check that isn't passed, while there is one. It's inside a gap
    and counts toward it, and why it was dealt is only said after the answer.
 
+What a verdict says of an analyst's progress is true whenever it's read. So the reason for a case
+speaks of the past, and counts the slips that were open when it was dealt.
+
 A sign-off can miss a mistake that's only made in some cases, such as a shortcut that's taken now and
 then. It doesn't show that an analyst's backtests are sound.
 
@@ -266,6 +269,7 @@ could make a save with audits unreadable.
 - That a new analyst with each habit is recognized within six cases, and then cleared. Which gap is
   mixed in is only tested too. After a sign-off the gaps come at random, so a habit that comes back
   can take longer to find.
+- That the reason which a verdict gives for its case is true, at first and when it's reopened.
 - The calendar, and the rest of the wording.
 - The peeking backtests' profits, and that the idea has no edge, which is an average over 40
   histories.

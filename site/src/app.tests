@@ -99,7 +99,7 @@ test "a slip is traced to its source, and the next case is put in the same gap" 
   tab.click("Nothing had been published yet")
   expect text_of(tab, ".verdict h3") == "That's what was known."
   expect text_of(tab, ".verdict small")
-    == "This decision was placed between a period's end and its first release, since you have 1 slip of that kind to clear."
+    == "This decision was placed between a period's end and its first release, since you had 1 slip of that kind to clear when it was dealt."
 }
 
 test "the advice and the next gap follow the slip, and not the gap it was made in" {
@@ -111,8 +111,9 @@ test "the advice and the next gap follow the slip, and not the gap it was made i
     pick_final_revision(tab)
   }
 
-  expect text_of(tab, ".verdict small")
-    .ends_with("between a release and its revision, since you have 2 slips of that kind to clear.")
+  expect text_of(tab, ".verdict small").ends_with(
+    "between a release and its revision, since you had 2 slips of that kind to clear when it was dealt."
+  )
 }
 
 test "an answer can't be changed, even by reloading" {

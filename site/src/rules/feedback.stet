@@ -140,13 +140,15 @@ pub table check_advice(check: Check) -> Str {
   :right_period    => "Keep to the requested period's records, even when another period has a newer one."
 }
 
-// This is only shown afterward, since it would give the answer away.
+// This is only shown afterward, since it would give the answer away. The analyst's progress has
+// moved on by then, so it speaks of the past.
 pub fn why_this_case(case: Case) -> Text {
   placed = "This decision was placed {case.question.gap.gap_name}"
   match case.reason {
     :aimed(slips) =>
-      "{placed}, since you have {slips.with_noun("slip", "slips")} of that kind to clear."
-    :mixed_in => "{placed}, as a change from the gap you're working on."
+      "{placed}, since you had {slips.with_noun("slip", "slips")} of that kind to clear "
+        + "when it was dealt."
+    :mixed_in => "{placed}, as a change from the gap you were working on."
     :survey => "{placed}."
     :check(check) => "{placed}, for the {check.title} check, which you had yet to pass."
   }

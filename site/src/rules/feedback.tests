@@ -1,3 +1,5 @@
+import ./auditors { after_right_answers, hand_in }
+import ./report { Choice }
 import ./samples {
   at, close_call, only_the_last_quarter, revised_at_the_close, revision_day, still_waiting,
 }
@@ -68,7 +70,7 @@ test "a decision's time is named by the trading day" {
 test "a case says which gap it was in, and why" {
   question = Question { ..close_call(), decision: at("2019-05-30", 18, 0), gap: :overcaution }
   expect why_this_case(Case { number: 2, question, reason: :mixed_in })
-    == "This decision was placed just after a release, as a change from the gap you're working on."
+    == "This decision was placed just after a release, as a change from the gap you were working on."
   expect why_this_case(Case { number: 1, question: close_call(), reason: :survey })
     == "This decision was placed near the close, too early for that day's release."
 }
@@ -101,4 +103,57 @@ test "what's left for a sign-off names each gap that isn't cleared and each chec
   profile.mark_checks(revision_day((16, 30), (18, 0)), 131)
   profile.mark_checks(only_the_last_quarter(), none)
   expect what_is_left(profile) == "{opening} get 3 in a row right in the After the close gap."
+}
+
+// Whether a clause is true of an analyst, who had the profile `then` when a case in this gap was
+// dealt. One that isn't listed here counts as false, so that new wording has to be judged too.
+fn is_true(clause: Str, gap: Habit, then: Profile, now: Profile) -> Bool {
+  match clause.split(' ').list() {
+    ["since", "you", "have", count, ..] => count == "{now.tally(gap).open_slips}"
+    ["since", "you", "had", count, .., "when", "it", "was", "dealt."] =>
+      count == "{then.tally(gap).open_slips}"
+    [.., "the", "gap", "you're", "working", "on."] => now.worst_habit() is some(it) and it != gap
+    [.., "the", "gap", "you", "were", "working", "on."] =>
+      then.worst_habit() is some(it) and it != gap
+    else => then.checks_left()
+      .any(check => clause == "for the {check.title} check which you had yet to pass.")
+  }
+}
+
+type Play = rightly | final_revision | another_period | nothing | careless_audit
+
+test "what a verdict says of my progress is true as it's given, and at any later time" (
+  plays: List<Play>,
+  has_cleared_gaps: Bool,
+  seed: u32,
+) {
+  var drill = after_right_answers(if has_cleared_gaps { 12 } else { 0 })
+  var answered = List<(Case, Profile)>(), then = copy drill.profile
+  for turn, play in plays {
+    case = copy drill.case
+    (question, asked) = (case.question, case.question.asked)
+    pick: Int? = match play {
+      :rightly => question.answer()
+      :final_revision => question.timeline.value(Version { period: asked, stage: :final })
+      :another_period => question.timeline.value(Version { period: (asked + 1) % 2, stage: :first })
+      :nothing => none
+      :careless_audit => {
+        drill.deal_audit(Int(seed) + turn)
+        if drill.can_audit() { hand_in(edit drill, [Choice.keep; 6], :sound) }
+        question.answer()
+      }
+    }
+
+    drill.answer(case, pick)
+    answered.push((case, then))
+    for (past, at_dealing) in answered {
+      gap = past.question.gap
+      said = why_this_case(past)
+      rest = said.strip_prefix("This decision was placed {gap.gap_name}") else panic("wrong gap")
+      expect rest == "." or is_true(rest.replace(",", "").trim(), gap, at_dealing, drill.profile)
+    }
+
+    drill.advance(Int(seed) + turn)
+    then = drill.profile
+  }
 }

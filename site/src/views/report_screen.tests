@@ -69,7 +69,8 @@ test "a slip that's made again after clearing isn't said to have been made just 
   pick_final_revision(tab)
   tab.click("Next case")
   answer_rightly(tab)
-  expect text_of(tab, ".verdict small").ends_with("since you have 1 slip of that kind to clear.")
+  expect text_of(tab, ".verdict small")
+    .ends_with("since you had 1 slip of that kind to clear when it was dealt.")
   tab.click("Your habits")
   expect tab.texts(css(".habit:nth-child(2) dd"))[0] == "2"
 }
