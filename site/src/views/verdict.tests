@@ -1,4 +1,4 @@
-import test_tabs { BrowserTab, css, open_tab }
+import test_tabs { BrowserTab, css, open_blank_tab, open_tab, wait }
 import ../pages { answer_rightly, pick_final_revision, text_of }
 
 with test_tabs
@@ -37,4 +37,46 @@ test "a verdict doesn't count its own slip among those that it was dealt for" {
     expect text_of(tab, ".verdict small").contains(had)
     expect tab.texts(css(".run"))[1] == "Blind spot"
   }
+}
+
+// A touch phone with nothing saved, and with animations on.
+fn open_phone(size: (Int, Int)) -> BrowserTab {
+  tab = open_blank_tab()
+  tab.add_touch_screen()
+  tab.resize(size.0, size.1)
+  tab.visit("/")
+  tab
+}
+
+fn is_in_sight(tab: BrowserTab, target: Str, size: (Int, Int)) -> Bool {
+  box = tab.bounding_box(target)
+  0.0 <= box.x
+    and box.x + box.width <= F64(size.0)
+    and 0.0 <= box.y
+    and box.y + box.height <= F64(size.1)
+}
+
+test "a short phone shows the headline and the stamp of each verdict in case 1" {
+  set_time_limit(120s)
+  size = each((320, 568), (360, 640), (740, 360), (390, 844))
+  tab = open_phone(size)
+  for pick in ["$1.84", "$1.87", "$1.96", "$1.85"] {
+    tab.store(:local, "drill", none)
+    tab.reload()
+    tab.tap(pick)
+    wait(1s)
+    expect is_in_sight(tab, css(".verdict h3"), size) and is_in_sight(tab, css(".stamp"), size)
+    if size == (390, 844) { expect is_in_sight(tab, "Next case", size) }
+  }
+}
+
+test "on a short phone, Enter or N moves on from an answer that's given by key" {
+  set_time_limit(120s)
+  size = each((320, 568), (740, 360))
+  tab = open_phone(size)
+  tab.press("2")
+  wait(1s)
+  expect is_in_sight(tab, css(".verdict h3"), size) and is_in_sight(tab, css(".stamp"), size)
+  tab.press(each("enter", "n"))
+  expect text_of(tab, ".prompt hgroup p").starts_with("Case 2 ")
 }
