@@ -1,5 +1,8 @@
 import test_tabs { BrowserTab, css, open_blank_tab, open_tab, wait }
-import ../pages { answer_rightly, pick_final_revision, text_of }
+import ../pages { answer_rightly, pick_final_revision, start_on, text_of }
+import ../rules/habits { Habit }
+import ../rules/invent { invent_question }
+import ../rules/question { Question }
 
 with test_tabs
 
@@ -79,4 +82,37 @@ test "on a short phone, Enter or N moves on from an answer that's given by key" 
   expect is_in_sight(tab, css(".verdict h3"), size) and is_in_sight(tab, css(".stamp"), size)
   tab.press(each("enter", "n"))
   expect text_of(tab, ".prompt hgroup p").starts_with("Case 2 ")
+}
+
+// Gives the verdict's height.
+fn expect_verdict_in_sight(tab: BrowserTab, question: Question, row: Int, size: (Int, Int)) -> Int {
+  tab.resize(size.0, size.1)
+  start_on(tab, question)
+
+  // A tap leaves the page at its record, and a key leaves it wherever it was.
+  if row % 2 == 1 {
+    tab.tap(css(".records tr:nth-child({row}) .choice"))
+  } else {
+    tab.press("{row}")
+  }
+
+  wait(1s)
+  height = tab.bounding_box(css(".verdict")).height.ceil().to_int() else panic("no height")
+  expect is_in_sight(tab, css(".verdict h3"), size) and is_in_sight(tab, css(".stamp"), size)
+  expect height > size.1 or is_in_sight(tab, "Next case", size)
+  expect tab.is_focused("Next case")
+  height
+}
+
+test "any answer on any screen shows the headline and the stamp, and Next case if the verdict fits" {
+  set_time_limit(120s)
+  size = each((320, 568), (360, 640), (390, 844), (568, 320), (740, 360), (1024, 500))
+  tab = open_phone(size)
+  for row in 0..=9 {
+    question = invent_question(Habit.all[row % 4], :senior, size.0 + row)
+    height = expect_verdict_in_sight(tab, question, row, size)
+
+    // This screen has room for the verdict, and nothing more.
+    _ = expect_verdict_in_sight(tab, question, row, (size.0, height))
+  }
 }
