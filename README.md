@@ -106,6 +106,9 @@ are experimental. It has only been tried in Chromium.
 What a verdict says of an analyst's progress is true whenever it's read. So the reason for a case
 speaks of the past, and counts the slips that were open when it was dealt.
 
+After an answer, the verdict's headline and stamp are wholly in sight, on any screen. So is Next case,
+whenever the whole verdict fits, and it has the focus.
+
 A sign-off can miss a mistake that's only made in some cases, such as a shortcut that's taken now and
 then. It doesn't show that an analyst's backtests are sound.
 

@@ -44,10 +44,12 @@ pub fn press(key: KeyEvent) {
   }
 }
 
-// Moving the focus also brings the verdict into sight on a phone.
+// The headline is scrolled to last, so that it wins on a screen that's too short for both.
 fn answer(seen: Case, pick: Int?) {
   session.answer(seen, pick)
   Window.focus("next")
+  Window.scroll_into_view("next")
+  Window.scroll_into_view("headline")
 }
 
 fn next_case() {

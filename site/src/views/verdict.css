@@ -17,3 +17,6 @@ p + p { margin-top: 0.3rem }
 footer { margin-top: 0.6rem }
 footer small { color: var(--muted-foreground) }
 footer :global(button) { flex: none }
+
+/* Scrolling to either end of the card shows its edge too. */
+header, footer :global(button) { scroll-margin-block: 1.5rem }

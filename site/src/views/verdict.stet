@@ -10,7 +10,7 @@ pub view VerdictCard(attempt: Attempt, children: view()) {
 
   <section class="verdict" class.right={verdict == :right}>
     <div role="status">
-      <header>
+      <header id="headline">
         <h3>{headline(attempt)}</h3>
         <span class="stamp">{stamp_for(verdict)}</span>
       </header>

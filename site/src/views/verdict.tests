@@ -63,14 +63,10 @@ test "a short phone shows the headline and the stamp of each verdict in case 1" 
   set_time_limit(120s)
   size = each((320, 568), (360, 640), (740, 360), (390, 844))
   tab = open_phone(size)
-  for pick in ["$1.84", "$1.87", "$1.96", "$1.85"] {
-    tab.store(:local, "drill", none)
-    tab.reload()
-    tab.tap(pick)
-    wait(1s)
-    expect is_in_sight(tab, css(".verdict h3"), size) and is_in_sight(tab, css(".stamp"), size)
-    if size == (390, 844) { expect is_in_sight(tab, "Next case", size) }
-  }
+  tab.tap(each("$1.84", "$1.87", "$1.96", "$1.85"))
+  wait(1s)
+  expect is_in_sight(tab, css(".verdict h3"), size) and is_in_sight(tab, css(".stamp"), size)
+  if size == (390, 844) { expect is_in_sight(tab, "Next case", size) }
 }
 
 test "on a short phone, Enter or N moves on from an answer that's given by key" {
@@ -89,8 +85,10 @@ fn expect_verdict_in_sight(tab: BrowserTab, question: Question, row: Int, size: 
   tab.resize(size.0, size.1)
   start_on(tab, question)
 
-  // A tap leaves the page at its record, and a key leaves it wherever it was.
+  // A key is pressed wherever the page was left. A tap comes down to its record from the top, or
+  // it would land on the decision, which stays over the records.
   if row % 2 == 1 {
+    tab.scroll_by(css("body"), 0.0, -5000.0)
     tab.tap(css(".records tr:nth-child({row}) .choice"))
   } else {
     tab.press("{row}")
