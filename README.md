@@ -15,10 +15,11 @@ out late and get revised, and asks which value a backtest could really have used
 Progress is saved in the browser, and there's no server. The page is written in Stet, whose pages
 are experimental. It has only been tried in Chromium.
 
-    stet run --watch    # serves it at http://127.0.0.1:8080
-    stet prove          # proves the claims
-    stet test           # runs the tests, some of them in Chromium
-    stet release        # writes the site to site/dist
+    stet run --watch       # serves it at http://127.0.0.1:8080
+    stet prove             # proves the claims
+    stet test              # runs the tests, some of them in Chromium
+    stet test --scripts    # also runs those in test/, which need Python 3 and Chromium
+    stet release           # writes the site to site/dist
 
 ## Questions for the owner
 
@@ -107,7 +108,8 @@ What a verdict says of an analyst's progress is true whenever it's read. So the 
 speaks of the past, and counts the slips that were open when it was dealt.
 
 After an answer, the verdict's headline and stamp are wholly in sight, on any screen. So is Next case,
-whenever the whole verdict fits, and it has the focus.
+whenever the whole verdict fits, and it has the focus. The page is never wider than the screen, even
+during an animation.
 
 A sign-off can miss a mistake that's only made in some cases, such as a shortcut that's taken now and
 then. It doesn't show that an analyst's backtests are sound.
@@ -280,6 +282,8 @@ could make a save with audits unreadable.
   works out 40 invented cases, and tries every pick. They also pass two audits of each method. Other
   page tests read back the counts, the history, an audit's result and the positions in the drawings.
   They try the keys, a reload, tabs that race, storage that's damaged or full, and a small phone.
+- That a verdict comes into sight, on six sizes of screen. test/phone.py measures the page during its
+  animations, and taps Next case once. That's Chromium's emulation, and no real phone has been tried.
 
 ## The code
 

@@ -112,7 +112,8 @@ main > .alert { margin-bottom: 1.25rem }
   animation: stamp 220ms ease-in;
 }
 
-@keyframes stamp { from { opacity: 0; scale: 1.8 } }
+/* Its right edge stays put. If that left the screen, a phone would widen the page to fit it. */
+@keyframes stamp { from { opacity: 0; scale: 1.8; translate: -40% } }
 
 @media (max-width: 40rem) {
   .page { padding-inline: 0.75rem }
