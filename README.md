@@ -111,6 +111,9 @@ After an answer, the verdict's headline and stamp are wholly in sight, on any sc
 whenever the whole verdict fits, and it has the focus. The page is never wider than the screen, even
 during an animation.
 
+Every timeline marks a wrong pick with a cross. With forced colors, as in high contrast, the value
+that's known is filled, and so are a run's earned dots.
+
 A sign-off can miss a mistake that's only made in some cases, such as a shortcut that's taken now and
 then. It doesn't show that an analyst's backtests are sound.
 
@@ -284,6 +287,8 @@ could make a save with audits unreadable.
   They try the keys, a reload, tabs that race, storage that's damaged or full, and a small phone.
 - That a verdict comes into sight, on six sizes of screen. test/phone.py measures the page during its
   animations, and taps Next case once. That's Chromium's emulation, and no real phone has been tried.
+- That the dots and the timelines can be read with forced colors. test/high_contrast.py compares how
+  their marks are styled.
 
 ## The code
 

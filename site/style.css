@@ -94,6 +94,9 @@ main > .alert { margin-bottom: 1.25rem }
 
 @keyframes draw-curtain { from { left: 100% } }
 
+/* Both mark a wrong pick with a cross, as the records do. */
+.cross { display: inline; width: 1.1em; height: 1.1em; stroke-width: 3.5; vertical-align: -0.2em }
+
 /* Each backtest has one color, in the chart and in its table. */
 .honest { --line: var(--foreground) }
 .period_end { --line: light-dark(#2a78b0, #6db8ec) }

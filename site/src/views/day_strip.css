@@ -43,3 +43,8 @@
 @media (max-width: 40rem) {
   .release span { width: min-content; line-height: 1.15; white-space: normal }
 }
+
+@media (forced-colors: active) {
+  .session { outline: 1px solid; outline-offset: -1px }
+  .release.known span { forced-color-adjust: none; background: CanvasText; color: Canvas }
+}

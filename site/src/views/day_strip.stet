@@ -1,4 +1,5 @@
 // One day of the requested period's lane, enlarged so that a few minutes can be seen.
+import icons { Icon }
 import ../rules/axis { working_day }
 import ../rules/calendar { Stamp, clock_time, long_date, market_close, market_open }
 import ../rules/feedback { show_pick }
@@ -29,6 +30,7 @@ pub view DayStrip(question: Question, moment: Stamp, mistakes: [Version]) {
           style.left="{working_day.percent(released.minute)}%"
         >
           <span>
+            if mistakes.has(version) { <Icon name={icons.x} class="cross"/> }
             "{show_pick(question, question.timeline.value(version))} {clock_time(released.minute)}"
           </span>
         </span>

@@ -14,3 +14,9 @@
 .moral { margin-top: 1rem; font: italic 1.1rem/1.4 var(--font-heading) }
 
 @media (max-width: 62rem) { .lab { grid-template-columns: minmax(0, 1fr) } }
+
+/* The chart's lines keep their colors in high contrast, so their keys have to. */
+@media (forced-colors: active) {
+  .reading { forced-color-adjust: none }
+  .reading > * { forced-color-adjust: auto }
+}

@@ -82,6 +82,15 @@
 .flag.picked { --ink: var(--leak); background: var(--leak); color: var(--paper); font-weight: 700 }
 .flag.known { --ink: var(--known); background: var(--known); color: var(--paper) }
 
+/* It stands before the flag, since the last value already reaches a small phone's edge. */
+.cross { position: absolute; inset: 0.2rem calc(100% + 2px) auto auto; color: var(--leak) }
+
 @media (max-width: 40rem) {
   .month:nth-child(even) span { display: none }
+}
+
+@media (forced-colors: active) {
+  .period { outline: 1px solid; outline-offset: -1px }
+  .flag.known { forced-color-adjust: none; --ink: CanvasText; background: CanvasText; color: Canvas }
+  .cross { color: CanvasText }
 }

@@ -1,4 +1,5 @@
 // A timeline drawn with a lane for each period. Each version steps down from the one it replaces.
+import icons { Icon }
 import ../rules/axis { Axis, days_of, month_starts }
 import ../rules/calendar { Stamp, month_name }
 import ../rules/feedback { show_pick }
@@ -69,6 +70,7 @@ view Step(question: Question, days: Axis, version: Version, moment: Stamp?, is_m
       class.unreleased={moment is some(now) and not released.is_before(now)}
       class.picked={is_mistake}
     >
+      if is_mistake { <Icon name={icons.x} class="cross"/> }
       {show_pick(question, question.timeline.value(version))}
     </span>
   </span>

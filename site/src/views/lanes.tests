@@ -1,7 +1,7 @@
 import test_tabs { BrowserTab, css }
-import ../pages { open_on, text_of }
+import ../pages { open_on, pick_final_revision, text_of }
 import ../rules/question { Question }
-import ../rules/samples { at, close_call, day, still_waiting }
+import ../rules/samples { at, close_call, crowded_revenue, day, still_waiting }
 
 with test_tabs
 
@@ -70,4 +70,23 @@ test "on a phone, the future's label is whole even at the latest decision that t
   tab.click("Your habits")
   tab.click("Review case 1")
   expect is_label_whole(tab)
+}
+
+test "a wrong pick has a cross in both drawings, which stays when it comes to be known" {
+  tab = open_on(close_call())
+  tab.click("$1.31")
+  for minute in [16 * 60, 17 * 60] {
+    tab.type("Time of day", "{minute}")
+    expect text_of(tab, ":is(.flag, .release):has(.cross)") == "$1.31 | $1.31 16:05"
+  }
+}
+
+test "on the smallest phone, the widest and latest wrong pick stays on the screen" {
+  set_time_limit(120s)
+  tab = open_on(crowded_revenue().question(5))
+  tab.resize(320, 568)
+  pick_final_revision(tab)
+  test_tabs.wait(1s)
+  expect tab.count(css(".lane:last-child .final .cross")) == 1
+  expect not tab.overflows_horizontally(css("html"))
 }

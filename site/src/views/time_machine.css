@@ -59,3 +59,5 @@ input::-moz-range-thumb {
 }
 
 output { display: block; margin-top: 0.4rem; font-weight: 600; font-variant-numeric: tabular-nums }
+
+@media (forced-colors: active) { .covered { border: 1px solid } }

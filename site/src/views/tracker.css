@@ -51,3 +51,5 @@ li:has(.cleared, .passed) { border-color: var(--known) }
 @media (max-width: 40rem), (62rem < width < 76rem) {
   ul { grid-template-columns: 1fr 1fr }
 }
+
+@media (forced-colors: active) { .pips .filled { background: CanvasText } }
