@@ -12,21 +12,15 @@ out late and get revised, and asks which value a backtest could really have used
 - **Audit** gives a senior a colleague's table of inputs, to mend its bad rows and name the bug behind
   them. On a phone, each row has a button that brings up the records.
 
-Progress is saved in the browser, and there's no server. The page is written in Stet, whose pages
-are experimental. It has only been tried in Chromium.
+Progress is saved in the browser, and the page has no server of its own. It does need a plain file
+host, and doesn't open from the disk. It's written in Stet, whose pages are experimental, and has only
+been tried in Chromium.
 
     stet run --watch       # serves it at http://127.0.0.1:8080
     stet prove             # proves the claims
     stet test              # runs the tests, some of them in Chromium
     stet test --scripts    # also runs those in test/, which need Python 3 and Chromium
     stet release           # writes the site to site/dist
-
-## Questions for the owner
-
-- How should a saved timeline write two revenues that round to the same million, such as $395.7m and
-  $395.8m? As $396m twice, a right pick would look just like a wrong one, against rule 2. So for now
-  those values keep their tenths, and the rest of their timeline is in whole millions. Most revenue
-  timelines that were saved before have such a pair, and no new one does.
 
 ## What the owner has decided
 
@@ -41,6 +35,12 @@ are experimental. It has only been tried in Chromium.
 - A right answer in the drill is still followed by a mixed-in case (rule 4), whatever an audit finds
   in between.
 - An audit's vendor never keeps the exchange's clock.
+- On a saved timeline, two revenues that round to the same million, such as $395.7m and $395.8m, keep
+  their tenths. The rest of that timeline is in whole millions.
+- A second tap that comes half a second or more after Next case is an ordinary tap, and may answer the
+  new case.
+- A damaged save starts a new drill, and the page offers no repair.
+- "No server" allows a plain file host.
 
 ## Where the spec was silent
 
@@ -104,16 +104,6 @@ are experimental. It has only been tried in Chromium.
    are cleared, each new case tests a check that isn't passed, while there is one. It's inside a gap
    and counts toward it, and why it was dealt is only said after the answer.
 
-What a verdict says of an analyst's progress is true whenever it's read. So the reason for a case
-speaks of the past, and counts the slips that were open when it was dealt.
-
-After an answer, the verdict's headline and stamp are wholly in sight, on any screen. So is Next case,
-whenever the whole verdict fits, and it has the focus. The page is never wider than the screen, even
-during an animation.
-
-Every timeline marks a wrong pick with a cross. With forced colors, as in high contrast, the value
-that's known is filled, and so are a run's earned dots.
-
 A sign-off can miss a mistake that's only made in some cases, such as a shortcut that's taken now and
 then. It doesn't show that an analyst's backtests are sound.
 
@@ -148,6 +138,16 @@ the same way wherever its case or audit shows it.
     stays, and the next is dealt by the new counts.
 16. An analyst is an auditor while they're signed off and their last three audits all passed. Every
     audit is counted, the last 20 can be reopened, and starting over erases them.
+
+## The rules of the screen
+
+17. What a verdict says of an analyst's progress is true whenever it's read. So the reason for a
+    case speaks of the past, and counts the slips that were open when it was dealt.
+18. After an answer, the verdict's headline and stamp are wholly in sight, on any screen. So is Next
+    case, whenever the whole verdict fits, and it has the focus. The page is never wider than the
+    screen, even during an animation.
+19. Every timeline marks a wrong pick with a cross. With forced colors, as in high contrast, the
+    value that's known is filled, and so are a run's earned dots.
 
 ## What's proved
 
