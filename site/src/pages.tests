@@ -1,11 +1,11 @@
 // Steps that the page tests share.
 import json
 import test_tabs { BrowserTab, css, open_blank_tab }
-import ./rules/auditors { after_right_answers, with_sample_audit }
 import ./rules/drill { Case, Drill }
 import ./rules/feedback { show_pick }
 import ./rules/methods { Method }
 import ./rules/question { Question }
+import ./rules/sample_drills { after_right_answers, with_sample_audit }
 import ./rules/timeline { Version }
 
 // Opens a new drill whose first case is this question.
@@ -22,17 +22,6 @@ pub fn resume(drill: Drill) -> BrowserTab {
   tab.visit("/")
   tab.store(:local, "drill", json.encode(drill))
   tab
-}
-
-// A drill after this many right answers, with the next case waiting.
-pub fn faultless_drill(answers: Size) -> Drill {
-  var drill = Drill(1)
-  for seed in 0..answers {
-    drill.answer(copy drill.case, drill.case.question.answer())
-    drill.advance(seed + 2)
-  }
-
-  drill
 }
 
 pub fn start_on(tab: BrowserTab, question: Question) {
@@ -75,11 +64,15 @@ pub fn open_audit(method: Method) -> BrowserTab {
 
 pub fn name_method(tab: BrowserTab, title: Str) { tab.click(css(".methods b", text: "{title}.")) }
 
-// Keeps every value but those in the given rows, names the method, and hands the audit in.
-pub fn hand_in_with(tab: BrowserTab, replaced: [(Int, Str)], title: Str) {
+// Makes all seven choices: keeps every value but those in the given rows, and names the method.
+pub fn choose_all(tab: BrowserTab, replaced: [(Int, Str)], title: Str) {
   for row in 1..=6 { tab.type("Row {row}", "Keep it") }
   for (row, value) in replaced { tab.type("Row {row}", value) }
   name_method(tab, title)
+}
+
+pub fn hand_in_with(tab: BrowserTab, replaced: [(Int, Str)], title: Str) {
+  choose_all(tab, replaced, title)
   tab.click("Hand in")
 }
 

@@ -3,12 +3,12 @@
 import test_tabs { BrowserTab, css, open_tab }
 import time
 import ./pages { name_method, resume, start_on, text_of }
-import ./rules/auditors { after_right_answers }
 import ./rules/habits { Habit }
 import ./rules/invent { invent_question }
 import ./rules/invent_audit { invent_audit }
 import ./rules/methods { Method }
 import ./rules/rank { Rank }
+import ./rules/sample_drills { after_right_answers }
 
 with test_tabs
 

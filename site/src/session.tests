@@ -2,12 +2,12 @@
 import json
 import test_tabs { BrowserTab, css, open_tab }
 import ./pages {
-  answer_rightly, choices_of, name_method, open_audit, open_on, pick_final_revision, resume,
-  saved_drill, text_of,
+  answer_rightly, choices_of, choose_all, name_method, open_audit, open_on, pick_final_revision,
+  resume, saved_drill, text_of,
 }
-import ./rules/auditors { draft_of, hand_in }
 import ./rules/checks { Check }
 import ./rules/report { Choice }
+import ./rules/sample_drills { draft_of, hand_in }
 import ./rules/samples { close_call, day }
 
 with test_tabs
@@ -197,8 +197,7 @@ test "a save that counts an answer which it doesn't hold leaves a drill that can
 
 test "a late hand-in changes nothing once another tab has handed the audit in" {
   tab = open_audit(:final_revision)
-  for row in 1..=6 { tab.type("Row {row}", "Keep it") }
-  name_method(tab, "Sound")
+  choose_all(tab, [], "Sound")
   var other = saved_drill(tab)
   other.hand_in_audit(draft_of(other))
   if each(false, true) { other.deal_audit(1) }
@@ -210,8 +209,7 @@ test "a late hand-in changes nothing once another tab has handed the audit in" {
 
 test "a choice that another tab has changed isn't handed in unseen" {
   tab = open_audit(:sound)
-  for row in 1..=6 { tab.type("Row {row}", "Keep it") }
-  name_method(tab, "Sound")
+  choose_all(tab, [], "Sound")
   var other = saved_drill(tab)
   other.choose_in_audit(draft_of(other).audit, :row(0, :replace(136)))
   save_unheard(tab, other)

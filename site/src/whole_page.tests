@@ -3,9 +3,9 @@ import test_tabs { BrowserTab, css, open_tab }
 import ./pages {
   choices_of, hand_in_with, open_audit, open_on, pick_final_revision, resume, text_of,
 }
-import ./rules/auditors { after_right_answers, do_audit, with_sample_audit }
 import ./rules/drill { Drill }
 import ./rules/question { Question }
+import ./rules/sample_drills { after_right_answers, do_audit, with_sample_audit }
 import ./rules/samples { crowded_revenue, revision_day }
 
 with test_tabs

@@ -1,7 +1,7 @@
-import ./auditors {
+import ./drill { Drill }
+import ./sample_drills {
   after_right_answers, answer_cases, do_audit, draft_of, hand_in, with_sample_audit,
 }
-import ./drill { Drill }
 
 test "audits open at the eighth right answer, and one that's dealt can't be skipped" {
   var drill = after_right_answers(7)

@@ -1,5 +1,5 @@
-import ./auditors { after_right_answers, hand_in }
 import ./report { Choice }
+import ./sample_drills { after_right_answers, hand_in }
 import ./samples {
   at, close_call, only_the_last_quarter, revised_at_the_close, revision_day, still_waiting,
 }

@@ -1,9 +1,10 @@
 import test_tabs { css, open_tab }
 import ../pages {
-  answer_rightly, choices_of, hand_in_with, name_method, open_audit, resume, saved_drill, text_of,
+  answer_rightly, choices_of, choose_all, hand_in_with, name_method, open_audit, resume,
+  saved_drill, text_of,
 }
-import ../rules/auditors { after_right_answers }
 import ../rules/methods { Method }
+import ../rules/sample_drills { after_right_answers }
 
 with test_tabs
 
@@ -80,8 +81,7 @@ test "the warning beside Hand in reads the same whether the choices are right, w
   expect tab.is_visible(warning)
     and tab.attribute("Hand in", "aria-describedby") == "missing stakes"
 
-  for row in 1..=6 { tab.type("Row {row}", "Keep it") }
-  name_method(tab, "Sound")
+  choose_all(tab, [], "Sound")
   expect text_of(tab, ".work footer p") == "All seven choices are made. | {warning}"
 
   tab.type("Row 2", "$1.42")
@@ -95,8 +95,7 @@ test "the warning beside Hand in reads the same whether the choices are right, w
 test "before it's handed in, only the values that were used tell one colleague from another" {
   screens = Method.all.map(method => {
     tab = open_audit(method)
-    for row in 1..=6 { tab.type("Row {row}", "Keep it") }
-    name_method(tab, "Sound")
+    choose_all(tab, [], "Sound")
     used = tab.texts(css(".colleague td:nth-child(4)"))
     words = tab.screen().words().list().map(word => Text(word))
     tab.close()

@@ -1,6 +1,7 @@
 import test_tabs { css, open_tab }
-import ../pages { answer_rightly, faultless_drill, open_on, pick_final_revision, resume, text_of }
+import ../pages { answer_rightly, open_on, pick_final_revision, resume, text_of }
 import ../rules/invent { invent_question }
+import ../rules/sample_drills { after_right_answers }
 import ../rules/samples { close_call, still_waiting }
 
 with test_tabs
@@ -51,7 +52,7 @@ test "an old case shows the records that were misread, in their order and on the
 }
 
 test "the last 100 cases can all be reached, and each opens as itself" {
-  tab = resume(faultless_drill(103))
+  tab = resume(after_right_answers(103))
   tab.click("Your habits")
   tab.click("Review case 100")
   expect text_of(tab, "dialog .prompt hgroup p").starts_with("Case 100 ")

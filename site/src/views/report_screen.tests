@@ -1,9 +1,8 @@
 import json
 import test_tabs { css, open_tab }
-import ../pages {
-  answer_rightly, faultless_drill, open_on, pick_final_revision, resume, saved_drill, text_of,
-}
+import ../pages { answer_rightly, open_on, pick_final_revision, resume, saved_drill, text_of }
 import ../rules/drill { Drill }
+import ../rules/sample_drills { after_right_answers }
 import ../rules/samples { close_call, only_the_last_quarter, revision_day }
 import ../rules/timeline { Stage }
 
@@ -118,7 +117,7 @@ test "an open slip leads the report, and the checks that it missed lead once it'
 }
 
 test "with every gap cleared, the report says which check is left" {
-  tab = resume(faultless_drill(12))
+  tab = resume(after_right_answers(12))
   tab.click("Your habits")
   expect tab.texts(css("hgroup > *"))[1..] == [
     "No habit stands against you.",
@@ -129,7 +128,7 @@ test "with every gap cleared, the report says which check is left" {
 }
 
 test "a missed Vendor's clock is always made good on a clock that's behind" {
-  var drill = faultless_drill(16)
+  var drill = after_right_answers(16)
   drill.answer(copy drill.case, drill.case.question.answer())
   missed = json.decode<Drill>(json.encode(drill).replace(`["passed"`, `["missed"`))
   for seed in 0..200 {
@@ -153,7 +152,7 @@ test "a missed Vendor's clock is always made good on a clock that's behind" {
 }
 
 test "starting over erases the checks" {
-  tab = resume(faultless_drill(16))
+  tab = resume(after_right_answers(16))
   expect text_of(tab, ".check-mark") == "Passed | Passed | Passed | Passed"
   for label in ["Your habits", "Start over", "Erase"] { tab.click(label) }
   expect text_of(tab, ".check-mark") == "Untested | Untested | Untested | Untested"

@@ -1,9 +1,9 @@
 import json
 import test_tabs { BrowserTab, css }
 import ../pages {
-  answer_rightly, faultless_drill, open_on, pick_another_period, pick_final_revision, resume,
-  saved_drill, text_of,
+  answer_rightly, open_on, pick_another_period, pick_final_revision, resume, saved_drill, text_of,
 }
+import ../rules/sample_drills { after_right_answers }
 import ../rules/samples { close_call, only_the_last_quarter, revision_day }
 import ../rules/shortcuts { Shortcut }
 
@@ -77,7 +77,7 @@ test "a right answer on a clock that's ahead leaves its check as it was, and the
 }
 
 test "the last check is said to be left, gets the next case, and brings a sign-off that lasts" {
-  tab = resume(faultless_drill(11))
+  tab = resume(after_right_answers(11))
   answer_rightly(tab)
   expect text_of(tab, ".run") == "Cleared | Cleared | Cleared | Cleared"
   expect text_of(tab, ".check-mark") == "Passed | Untested | Passed | Passed"
@@ -116,7 +116,7 @@ fn signs_of_sign_off(tab: BrowserTab) -> List<Bool> {
 }
 
 test "a wrong period ends a run and the sign-off, until that gap and its check are made good" {
-  tab = resume(faultless_drill(15))
+  tab = resume(after_right_answers(15))
   answer_rightly(tab)
   expect signs_of_sign_off(tab) == [true, true, true]
 

@@ -1,4 +1,4 @@
-// Drills with audits in them, which several files' tests share.
+// Drills that are under way, which several files' tests share.
 import json
 import ./audit { Audit, Worksheet }
 import ./drill { Drill }
@@ -13,6 +13,7 @@ pub fn answer_cases(edit drill: Drill, cases: Size) {
   }
 }
 
+// A drill after this many right answers, with the next case waiting.
 pub fn after_right_answers(cases: Size) -> Drill {
   var drill = Drill(1)
   answer_cases(edit drill, cases)
