@@ -85,7 +85,7 @@ class Tab:
             time.sleep(0.02)
 
     def load(self, width, height, is_phone=False, save=None, **media):
-        """Opens the page with this file in site/src as its save, or else with nothing saved."""
+        """Opens the page with this one of the old saves, or else with nothing saved."""
         self.send("Emulation.setDeviceMetricsOverride", width=width, height=height,
                   deviceScaleFactor=1, mobile=is_phone)
         self.send("Emulation.setTouchEmulationEnabled", enabled=is_phone)
@@ -96,7 +96,7 @@ class Tab:
         self.wait_for("location.pathname == '/icon.svg'")
         self.run("localStorage.clear()")
         if save:
-            with open(f"site/src/{save}") as file:
+            with open(f"site/src/saving/old_saves/{save}") as file:
                 self.run(f"localStorage.setItem('drill', {json.dumps(file.read())})")
         self.send("Page.navigate", url=f"{self.origin}/")
         self.wait_for("document.querySelector('.case')")

@@ -75,7 +75,7 @@ def every_screen_can_be_read(tab, forced_colors, **media):
         step(tab, script)
         expect_nothing_told_by_color_alone(tab, forced_colors == "active")
 
-    tab.load(1280, 800, save="save_passed_ahead.json", forced_colors=forced_colors, **media)
+    tab.load(1280, 800, save="passed_ahead.json", forced_colors=forced_colors, **media)
     for turn in range(30):
         look_after("document.querySelector('#next').click()")
         look_after(f"document.querySelectorAll('.choice')[{turn % 10}].click()")

@@ -64,7 +64,7 @@ def nothing_widens_the_page(tab, width, height, save):
 
 with open_tab() as tab:
     for size in [(320, 568), (390, 844), (740, 360)]:
-        for save in [None, "save_in_tenths.json", "save_passed_ahead.json"]:
+        for save in [None, "in_tenths.json", "passed_ahead.json"]:
             nothing_widens_the_page(tab, *size, save)
 
     for size in [(390, 844), (360, 740), (412, 915)]:

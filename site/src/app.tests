@@ -123,23 +123,6 @@ test "an answer can't be changed, even by reloading" {
   expect tab.is_disabled("$1.42") and text_of(tab, ".choice.mistake") == "$1.31"
 }
 
-test "two tabs share one drill" {
-  first = open_tab("/")
-  second = open_tab("/")
-  first.click("Nothing had been published yet")
-  second.click("Next case")
-  expect text_of(first, ".prompt hgroup p").starts_with("Case 2 ")
-  expect text_of(first, ".records td") == text_of(second, ".records td")
-}
-
-test "damaged progress gives way to a new drill" {
-  tab = open_on(close_call())
-  tab.store(:local, "drill", `{"profile":{"answered":-1}}`)
-  tab.reload()
-  tab.click("Nothing had been published yet")
-  expect tab.is_visible("Next case")
-}
-
 test "a digit picks the row that shows it, and N moves on" {
   tab = open_on(Question { ..close_call(), rank: :analyst })
   expect tab.texts(css(".choice"))[2] == "3 $1.50"

@@ -1,6 +1,6 @@
 // Steps that the page tests share.
 import json
-import test_tabs { BrowserTab, css, open_blank_tab }
+import test_tabs { BrowserTab, css, open_blank_tab, open_tab }
 import ./rules/drill { Case, Drill }
 import ./rules/feedback { show_pick }
 import ./rules/methods { Method }
@@ -21,6 +21,14 @@ pub fn resume(drill: Drill) -> BrowserTab {
   tab = open_blank_tab()
   tab.visit("/")
   tab.store(:local, "drill", json.encode(drill))
+  tab
+}
+
+// Loads the page with this text as its save.
+pub fn open_save(text: Str) -> BrowserTab {
+  tab = open_tab("/")
+  tab.store(:local, "drill", text)
+  tab.reload()
   tab
 }
 

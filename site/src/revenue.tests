@@ -1,26 +1,16 @@
 // Revenue that was saved in tenths of a million, as the page now writes it.
 import test_tabs { BrowserTab, css, open_tab }
-import ./pages { choices_of, name_method, open_on, saved_drill, text_of }
+import ./pages { choices_of, name_method, open_on, open_save, saved_drill, text_of }
 import ./rules/question { Question }
 import ./rules/samples { crowded_revenue }
+import ./saving/old_saves { save_in_tenths }
 
 with test_tabs
 
-// The page wrote this while revenue had its tenths. Case 1, the unanswered case 15 and the open
-// audit are on one timeline, which begins at $361.5m. Audit 1 has both $395.8m and $395.7m.
-const save_in_tenths: Str = embed "save_in_tenths.json"
-
-// That timeline's values, in the order of its periods and versions.
+// The values on the old save's shared timeline, in the order of its periods and versions.
 const figures: List<Text> = [
   "$362m", "$356m", "$358m", "$365m", "$370m", "$367m", "$373m", "$378m", "$375m",
 ]
-
-fn open_old_save() -> BrowserTab {
-  tab = open_tab("/")
-  tab.store(:local, "drill", save_in_tenths)
-  tab.reload()
-  tab
-}
 
 // The records' values in that order too, without their keys.
 fn recorded_values(tab: BrowserTab) -> List<Text> {
@@ -32,20 +22,8 @@ fn recorded_values(tab: BrowserTab) -> List<Text> {
   rows.sorted().map(row => Text(row.2.cut(' ').1 else row.2))
 }
 
-test "a save in tenths opens with the same verdicts, counts and sign-off, and isn't rewritten" {
-  tab = open_old_save()
-  expect tab.count(css(".alert")) == 0
-  tab.click("Your habits")
-  expect tab.texts(css("hgroup > *"))[..2]
-    == ["Senior analyst · 13 of 14 right", "You're signed off."]
-  expect text_of(tab, ".cards dd") == "0 | 3 of 3 | 1 | 3 of 4 | 0 | 4 of 4 | 0 | 3 of 3"
-  expect tab.texts(css(".history .badge")) == List.filled(13, Text("Clean")) + ["Final revision"]
-  expect text_of(tab, ".audits h3, .audits .badge") == "Your audits: 1 of 1 passed | Passed"
-  expect tab.stored(:local, "drill") == save_in_tenths
-}
-
 test "an unanswered case is in whole millions, and is answered by a click or by its row's key" {
-  tab = open_old_save()
+  tab = open_save(save_in_tenths)
   expect recorded_values(tab) == figures and tab.texts(css(".flag")) == figures
   if each(false, true) {
     tab.click("$362m")
@@ -58,7 +36,7 @@ test "an unanswered case is in whole millions, and is answered by a click or by 
 }
 
 test "a slip's verdict, timeline and close-up are in whole millions" {
-  tab = open_old_save()
+  tab = open_save(save_in_tenths)
   tab.click("$356m")
   said = tab.texts(css(".verdict p"))
   expect said[0].starts_with("$356m is the revision for Q1 2019.")
@@ -72,7 +50,7 @@ test "a slip's verdict, timeline and close-up are in whole millions" {
 }
 
 test "a past case is listed and reopened in whole millions" {
-  tab = open_old_save()
+  tab = open_save(save_in_tenths)
   tab.click("Your habits")
   expect text_of(tab, ".history tr:last-child td")
     == "1 | Orrin & Vale, Q2 2019 revenue | $367m | $365m | Final revision | Review"
@@ -84,7 +62,7 @@ test "a past case is listed and reopened in whole millions" {
 }
 
 test "an open audit keeps its choice, and is worked on and marked in whole millions" {
-  tab = open_old_save()
+  tab = open_save(save_in_tenths)
   tab.click("Audit")
   expect recorded_values(tab) == figures
   expect text_of(tab, ".colleague td:nth-child(4)")
@@ -103,7 +81,7 @@ test "an open audit keeps its choice, and is worked on and marked in whole milli
 }
 
 test "two revenues that round to one million keep their tenths, wherever their audit shows them" {
-  tab = open_old_save()
+  tab = open_save(save_in_tenths)
   tab.click("Your habits")
   tab.click("Review audit 1")
   tab.click("Timeline for row 2")

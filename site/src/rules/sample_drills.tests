@@ -20,6 +20,15 @@ pub fn after_right_answers(cases: Size) -> Drill {
   drill
 }
 
+// A drill that's on its second case.
+pub fn second_case(seed: Size, is_answered: Bool) -> Drill {
+  var made = Drill(seed)
+  made.answer(copy made.case, none)
+  made.advance(seed + 1)
+  if is_answered { made.answer(copy made.case, none) }
+  made
+}
+
 // The next audit is on the sample worksheet, as if it had been dealt.
 pub fn with_sample_audit(drill: Drill, method: Method, sheet: Worksheet = worksheet()) -> Drill {
   var dealt = copy drill
