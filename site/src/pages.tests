@@ -20,9 +20,12 @@ pub fn open_on(question: Question) -> BrowserTab {
 pub fn resume(drill: Drill) -> BrowserTab {
   tab = open_blank_tab()
   tab.visit("/")
-  tab.store(:local, "drill", json.encode(drill))
+  save_drill(tab, drill)
   tab
 }
+
+// The page hears of this as it would of another tab's save.
+pub fn save_drill(tab: BrowserTab, drill: Drill) { tab.store(:local, "drill", json.encode(drill)) }
 
 // Loads the page with this text as its save.
 pub fn open_save(text: Str) -> BrowserTab {

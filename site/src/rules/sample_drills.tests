@@ -1,8 +1,11 @@
 // Drills that are under way, which several files' tests share.
-import json
+import json { Json }
 import ./audit { Audit, Worksheet }
+import ./checks { Check, Mark }
 import ./drill { Drill }
+import ./habits { Habit }
 import ./methods { Method }
+import ./profile { Tally }
 import ./report { Choice, Draft }
 import ./samples { worksheet }
 
@@ -27,6 +30,27 @@ pub fn second_case(seed: Size, is_answered: Bool) -> Drill {
   made.advance(seed + 1)
   if is_answered { made.answer(copy made.case, none) }
   made
+}
+
+pub fn with_mark(drill: Drill, check: Check, mark: Mark) -> Drill {
+  with_edited_profile(drill, profile => profile.marks[Int(check)] = mark)
+}
+
+// As if this gap had had just these cases, and each had been answered rightly.
+pub fn with_run(drill: Drill, gap: Habit, run: Size) -> Drill {
+  tally = Tally { seen: run, passed: run, run }
+  with_edited_profile(drill, profile => profile.tallies[Int(gap)] = tally)
+}
+
+// A Profile's tallies and marks are private, so a test sets them by way of the save.
+data SavedProfile { tallies: [Tally; 4], marks: [Mark; 4], rest: json.Unknown }
+SavedProfile is Json
+
+fn with_edited_profile(drill: Drill, change: fn(edit SavedProfile)) -> Drill {
+  saved = json.encode(drill.profile)
+  var profile = json.decode<SavedProfile>(saved)
+  change(edit profile)
+  json.decode<Drill>(json.encode(drill).replace(saved, json.encode(profile)))
 }
 
 // The next audit is on the sample worksheet, as if it had been dealt.

@@ -1,7 +1,9 @@
 // Two tabs on one drill. In most of these tests, one acts before it has heard from the other.
 import json
 import test_tabs { BrowserTab, css, open_tab }
-import ../pages { choices_of, choose_all, open_audit, open_on, resume, saved_drill, text_of }
+import ../pages {
+  choices_of, choose_all, open_audit, open_on, resume, save_drill, saved_drill, text_of,
+}
 import ../rules/drill { Drill }
 import ../rules/report { Choice }
 import ../rules/sample_drills { draft_of, hand_in, second_case }
@@ -49,7 +51,7 @@ test "the timeline follows another tab's new drill, though its case has the same
   tab.click("$1.31")
   var other = Drill(7)
   other.answer(copy other.case, none)
-  tab.store(:local, "drill", json.encode(other))
+  save_drill(tab, other)
   expect text_of(tab, "output").starts_with(other.case.question.decision.label())
 }
 
@@ -59,7 +61,7 @@ test "a tab that hears of another drill shows just what a reload would" {
   tab = resume(second_case(seed, was_answered))
   if was_answered { tab.type("Time of day", "600") }
   tab.click(screen)
-  tab.store(:local, "drill", json.encode(second_case(seed + 2, is_answered)))
+  save_drill(tab, second_case(seed + 2, is_answered))
   heard = tab.screen()
 
   tab.reload()

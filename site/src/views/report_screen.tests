@@ -1,8 +1,8 @@
-import json
 import test_tabs { css, open_tab }
-import ../pages { answer_rightly, open_on, pick_final_revision, resume, saved_drill, text_of }
-import ../rules/drill { Drill }
-import ../rules/sample_drills { after_right_answers }
+import ../pages {
+  answer_rightly, open_on, pick_final_revision, resume, save_drill, saved_drill, text_of,
+}
+import ../rules/sample_drills { after_right_answers, with_mark, with_run }
 import ../rules/samples { close_call, only_the_last_quarter, revision_day }
 import ../rules/timeline { Stage }
 
@@ -76,12 +76,7 @@ test "a slip that's made again after clearing isn't said to have been made just 
 
 test "another period's value ends a run and adds no slip, and the report leads with its check" {
   tab = open_on(only_the_last_quarter())
-  text = json.encode(saved_drill(tab))
-  tab.store(
-    :local,
-    "drill",
-    text.replace(`[{"seen":0,"passed":0,"run":0`, `[{"seen":2,"passed":2,"run":2`),
-  )
+  save_drill(tab, with_run(saved_drill(tab), :period_end, 2))
   expect tab.count(css(".filled")) == 2
   tab.click("$1.36")
   tab.click("Your habits")
@@ -130,7 +125,7 @@ test "with every gap cleared, the report says which check is left" {
 test "a missed Vendor's clock is always made good on a clock that's behind" {
   var drill = after_right_answers(16)
   drill.answer(copy drill.case, drill.case.question.answer())
-  missed = json.decode<Drill>(json.encode(drill).replace(`["passed"`, `["missed"`))
+  missed = with_mark(drill, :vendor_clock, :missed)
   for seed in 0..200 {
     drill = copy missed
     drill.advance(seed)

@@ -1,9 +1,9 @@
-import json
 import test_tabs { BrowserTab, css }
 import ../pages {
-  answer_rightly, open_on, pick_another_period, pick_final_revision, resume, saved_drill, text_of,
+  answer_rightly, open_on, pick_another_period, pick_final_revision, resume, save_drill,
+  saved_drill, text_of,
 }
-import ../rules/sample_drills { after_right_answers }
+import ../rules/sample_drills { after_right_answers, with_mark }
 import ../rules/samples { close_call, only_the_last_quarter, revision_day }
 import ../rules/shortcuts { Shortcut }
 
@@ -65,10 +65,10 @@ test "the tracker marks the checks that a pick passes or misses, and no others" 
 }
 
 test "a right answer on a clock that's ahead leaves its check as it was, and the shortcut misses it" {
-  (was, pick) = (each("Untested", "Passed", "Missed"), each("$1.31", "$1.42"))
+  (mark, was) = each((Mark.untested, "Untested"), (Mark.passed, "Passed"), (Mark.missed, "Missed"))
+  pick = each("$1.31", "$1.42")
   tab = open_on(revision_day((15, 50), (16, 0), vendor_offset: 5))
-  text = json.encode(saved_drill(tab))
-  tab.store(:local, "drill", text.replace(`["untested"`, "[\"{was.lower_ascii()}\""))
+  save_drill(tab, with_mark(saved_drill(tab), :vendor_clock, mark))
   expect tab.texts(css(".check-mark"))[0] == was
 
   tab.click(pick)
