@@ -106,13 +106,12 @@ test "what's left for a sign-off names each gap that isn't cleared and each chec
 }
 
 // Whether a clause is true of an analyst, who had the profile `then` when a case in this gap was
-// dealt. One that isn't listed here counts as false, so that new wording has to be judged too.
-fn is_true(clause: Str, gap: Habit, then: Profile, now: Profile) -> Bool {
+// dealt. Each speaks of that time, so no later answer can make it false. One that isn't listed here
+// counts as false, so that new wording has to be judged too.
+fn is_true(clause: Str, gap: Habit, then: Profile) -> Bool {
   match clause.split(' ').list() {
-    ["since", "you", "have", count, ..] => count == "{now.tally(gap).open_slips}"
     ["since", "you", "had", count, .., "when", "it", "was", "dealt."] =>
       count == "{then.tally(gap).open_slips}"
-    [.., "the", "gap", "you're", "working", "on."] => now.worst_habit() is some(it) and it != gap
     [.., "the", "gap", "you", "were", "working", "on."] =>
       then.worst_habit() is some(it) and it != gap
     else => then.checks_left()
@@ -150,7 +149,7 @@ test "what a verdict says of my progress is true as it's given, and at any later
       gap = past.question.gap
       said = why_this_case(past)
       rest = said.strip_prefix("This decision was placed {gap.gap_name}") else panic("wrong gap")
-      expect rest == "." or is_true(rest.replace(",", "").trim(), gap, at_dealing, drill.profile)
+      expect rest == "." or is_true(rest.replace(",", "").trim(), gap, at_dealing)
     }
 
     drill.advance(Int(seed) + turn)
