@@ -2,10 +2,11 @@
 import json { Json }
 import ./audit { Audit, Worksheet }
 import ./checks { Check, Mark }
-import ./drill { Drill }
+import ./drill { Case, Drill }
 import ./habits { Habit }
 import ./methods { Method }
-import ./profile { Tally }
+import ./profile { Reason, Tally }
+import ./question { Question }
 import ./report { Choice, Draft }
 import ./samples { worksheet }
 
@@ -30,6 +31,12 @@ pub fn second_case(seed: Size, is_answered: Bool) -> Drill {
   made.advance(seed + 1)
   if is_answered { made.answer(copy made.case, none) }
   made
+}
+
+// The drill's current case is this question, as if it had been dealt for this reason.
+pub fn with_case(drill: Drill, question: Question, reason: Reason) -> Drill {
+  case = json.encode(Case { number: drill.case.number, question, reason })
+  json.decode<Drill>(json.encode(drill).replace(json.encode(drill.case), case))
 }
 
 pub fn with_mark(drill: Drill, check: Check, mark: Mark) -> Drill {

@@ -1,7 +1,10 @@
 // Saves that earlier versions of the page wrote, which have to go on opening as they were.
 import test_tabs { css }
-import ../pages { answer_rightly, open_save, saved_drill, text_of }
+import ../pages { answer_rightly, open_save, resume, saved_drill, text_of }
 import ../rules/checks { Check }
+import ../rules/question { Question }
+import ../rules/sample_drills { after_right_answers, with_case, with_mark }
+import ../rules/samples { revision_day }
 
 with test_tabs
 
@@ -75,6 +78,25 @@ test "a sign-off that was earned on a clock that's ahead still stands" {
   expect text_of(tab, ".milestone b") == "Signed off."
 
   tab.click("Next case")
+  answer_rightly(tab)
+  expect text_of(tab, ".milestone b") == "Signed off."
+}
+
+test "a case that was dealt for Vendor's clock on a clock that's ahead stays, and another follows" {
+  ahead = Question { ..revision_day((15, 50), (16, 0), vendor_offset: 5), rank: :senior }
+  drill = with_mark(after_right_answers(16), :vendor_clock, :untested)
+  tab = resume(with_case(drill, ahead, :check(:vendor_clock)))
+  expect text_of(tab, ".run") == "Cleared | Cleared | Cleared | Cleared"
+
+  tab.click("$1.31")
+  expect text_of(tab, ".verdict .stamp") == "Clean"
+  expect text_of(tab, ".verdict small")
+    .ends_with("for the Vendor's clock check, which you had yet to pass.")
+  expect text_of(tab, ".check-mark") == "Untested | Passed | Passed | Passed"
+  expect tab.count(css(".milestone")) == 0
+
+  tab.click("Next case")
+  expect text_of(tab, ".clock-note").ends_with("behind the exchange's.")
   answer_rightly(tab)
   expect text_of(tab, ".milestone b") == "Signed off."
 }

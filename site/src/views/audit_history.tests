@@ -54,6 +54,28 @@ test "an auditor is one no longer after a wrong answer, and is again with the si
   expect standing_of(tab) == earned
 }
 
+test "with no audits handed in, the list says when they open, and then what will be there" {
+  (right_answers, said) = each(
+    (7, "Audits open at the senior's rank. You need 1 more right answer in the drill."),
+    (8, "The audits that you hand in will be listed here."),
+  )
+  tab = after_audits(right_answers, [])
+  tab.click("Your habits")
+  expect text_of(tab, ".audits h3") == "Your audits: 0 of 0 passed"
+  expect text_of(tab, ".audits").ends_with(said)
+  expect text_of(tab, ".audits").contains("Audits open") == (right_answers == 7)
+  expect text_of(tab, ".audits").contains("will be listed") == (right_answers == 8)
+}
+
+test "Escape closes a reopened audit, and the focus goes back to its own button" {
+  tab = after_audits(8, [true, false, true])
+  tab.click("Your habits")
+  tab.click("Review audit 2")
+  expect text_of(tab, "dialog h2") == "The audit fails."
+  tab.press("escape")
+  expect tab.count(css("dialog")) == 0 and tab.is_focused("Review audit 2")
+}
+
 test "an old audit opens as it was handed in, with its records" {
   tab = open_audit(:after_close)
   hand_in_with(tab, [(6, "$1.61")], "Same minute")

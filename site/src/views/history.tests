@@ -1,4 +1,4 @@
-import test_tabs { css, open_tab }
+import test_tabs { BrowserTab, css, open_tab }
 import ../pages { answer_rightly, open_on, pick_final_revision, resume, text_of }
 import ../rules/invent { invent_question }
 import ../rules/sample_drills { after_right_answers }
@@ -22,6 +22,50 @@ test "cases are listed newest first, with the pick and the answer" {
   expect text_of(tab, ".history .badge.success") == "Clean"
   expect text_of(tab, ".history tbody tr:last-child td")
     == "1 | Orrin & Vale, Q2 2019 earnings per share | $1.50 | Nothing | Period's end | Review"
+}
+
+// Your habits, after a peek in everyone's first case, and this many right answers.
+fn after_a_first_peek(right_answers: Size) -> BrowserTab {
+  tab = open_tab("/")
+  tab.click("$1.87")
+  for _ in 0..right_answers {
+    tab.click("Next case")
+    answer_rightly(tab)
+  }
+
+  tab.click("Your habits")
+  tab
+}
+
+test "cases can be sorted by number or by finding, and a row still opens its own case" {
+  tab = after_a_first_peek(2)
+  expect text_of(tab, ".history td:first-child") == "3 | 2 | 1"
+  tab.click("Case")
+  expect text_of(tab, ".history td:first-child") == "1 | 2 | 3"
+  tab.click("Finding")
+  expect text_of(tab, ".history .badge") == "Clean | Clean | Final revision"
+
+  tab.click(css(".history tbody tr:last-child button"))
+  expect text_of(tab, "dialog .prompt hgroup p").starts_with("Case 1 ")
+  expect text_of(tab, "dialog .verdict h3") == "You used the final revision."
+}
+
+test "Escape closes a reopened case, and the focus goes back to its own button" {
+  tab = after_a_first_peek(2)
+  tab.click("Review case 2")
+  expect text_of(tab, "dialog .prompt hgroup p").starts_with("Case 2 ")
+  tab.press("escape")
+  expect tab.count(css("dialog")) == 0 and tab.is_focused("Review case 2")
+}
+
+test "a case that's reopened again is back at its decision" {
+  tab = after_a_first_peek(0)
+  tab.click("Review case 1")
+  tab.type("Time of day", "{18 * 60}")
+  expect text_of(tab, "dialog output") == "Thu 11 Jun 2020 at 18:00: Q1 2020 stands at $1.84."
+  tab.click("Close")
+  tab.click("Review case 1")
+  expect text_of(tab, "dialog output") == "Thu 11 Jun 2020 at 16:00: Q1 2020 stands at $1.85."
 }
 
 test "an old case opens as it was answered" {

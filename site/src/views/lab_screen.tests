@@ -41,6 +41,21 @@ test "another history gives other profits" {
   expect text_of(tab, "td:nth-child(3)") != before
 }
 
+test "another history outlasts a visit to Drill, but isn't saved" {
+  first = "+$13,473 | +$9,028 | +$7,572 | −$54"
+  tab = open_lab()
+  tab.click("Invent another history")
+  invented = text_of(tab, "td:nth-child(3)")
+  for screen in ["Drill", "Why it matters"] { tab.click(screen) }
+  expect invented != first and text_of(tab, "td:nth-child(3)") == invented
+  expect tab.stored_keys(:local) == [] and tab.stored_keys(:session) == []
+
+  tab.reload()
+  expect text_of(tab, `[role="tab"][aria-selected="true"]`) == "Drill"
+  tab.click("Why it matters")
+  expect text_of(tab, "td:nth-child(3)") == first
+}
+
 test "the keyboard can pick out each line, as the pointer can" {
   tab = open_lab()
   tab.focus(role(:region, "Results"))

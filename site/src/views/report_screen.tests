@@ -166,3 +166,17 @@ test "starting over asks first, and then erases everything" {
   expect text_of(tab, ".run") == "Untested | Untested | Untested | Untested"
   expect not tab.is_disabled("Nothing had been published yet")
 }
+
+test "starting over says what will be erased, and Cancel keeps it" {
+  tab = open_tab("/")
+  for label in ["$1.87", "Your habits", "Start over"] { tab.click(label) }
+  expect tab.is_visible("Start over?")
+  expect tab.is_visible(
+    "Your answers, your audits, your rank and what the drill has learned about you will be erased."
+  )
+
+  tab.click("Cancel")
+  expect tab.count(css("dialog")) == 0
+  expect tab.texts(css("hgroup > *"))[..2]
+    == ["Trainee · 0 of 1 right", "One slip to watch: final revision."]
+}
