@@ -6,8 +6,8 @@ import ./rules/drill { Drill }
 import ./session
 import ./views/audit_screen { AuditScreen }
 import ./views/drill_screen { DrillScreen }
+import ./views/habits_screen { HabitsScreen }
 import ./views/lab_screen { LabScreen }
-import ./views/report_screen { ReportScreen }
 
 const config = site.Config { base: "./" }
 
@@ -28,7 +28,7 @@ claim before Drill.new(seed) { seed == session.first_seed or dialog.confirm retu
 
 table Screen | label: Str {
   drill      | "Drill"
-  report     | "Your habits"
+  habits     | "Your habits"
   lab        | "Why it matters"
   audit      | "Audit"
 }
@@ -59,8 +59,8 @@ view Page() {
         match @screen {
           :audit => <AuditScreen on.drill={@screen = :drill}/>
           :drill => <DrillScreen/>
+          :habits => <HabitsScreen on.drill={@screen = :drill}/>
           :lab => <LabScreen/>
-          :report => <ReportScreen on.drill={@screen = :drill}/>
         }
       </tabs.Panel>
     </main>

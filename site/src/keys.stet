@@ -1,4 +1,4 @@
-// The drill's keyboard shortcuts.
+// The keys that answer a case and move on.
 import widgets/shortcuts { Command }
 import ./rules/drill { Drill }
 import ./rules/feedback { show_pick }

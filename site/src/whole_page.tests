@@ -30,7 +30,7 @@ test "every screen fits a small phone, and so does every button in the records" 
   }
 }
 
-test "a small phone shows every check, in the drill and in the report" {
+test "a small phone shows every check, in the drill and in Your habits" {
   set_time_limit(120s)
   tab = open_on(revision_day((16, 0), (16, 0), vendor_offset: -3))
   tab.resize(360, 740)

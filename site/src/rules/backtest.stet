@@ -85,8 +85,7 @@ pub proof fn unreleased_figures_earn_nothing(one: Market, other: Market, at: Siz
 }
 
 fn look_up(period: Period, close: Stamp, habit: Habit?) -> Stage? {
-  shortcut = habit else return period.known_at(close)
-  shortcut.reads(period, close)
+  if habit is some(followed) { followed.reads(period, close) } else { period.known_at(close) }
 }
 
 fn direction(surprise: Int) -> Int { surprise.clamp(-1, 1) }

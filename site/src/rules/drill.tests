@@ -7,7 +7,7 @@ fn play(edit drill: Drill, habit: Habit?, cases: Int, seed: u32) {
     case = drill.case
     question = case.question
     stage = match habit {
-      some(shortcut) => shortcut.reads(question.period(), question.decision)
+      some(followed) => followed.reads(question.period(), question.decision)
       none => question.period().known_at(question.decision)
     }
 

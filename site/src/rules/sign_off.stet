@@ -27,7 +27,7 @@ pub type Step = answer(Int?) | advance(Size) | deal_audit(Size) | choose(Finding
 
 // A new drill, after any steps at all by an analyst who goes by the printed times in each case
 // whose vendor's clock is behind, and so uses releases from the future.
-pub fn play_trusting_slow_clocks(first_seed: Size, steps: [Step]) -> Drill {
+pub fn play_trusting_a_clock_behind(first_seed: Size, steps: [Step]) -> Drill {
   claim not result.profile.is_signed_off()
 
   var drill = Drill(first_seed)

@@ -104,15 +104,15 @@ test "the last check is said to be left, gets the next case, and brings a sign-o
   expect text_of(tab, ".check-mark") == "Passed | Passed | Passed | Passed"
 }
 
-// The verdict, the tracker and the report each say so in their own words.
+// The verdict, the tracker and Your habits each say so in their own words.
 fn signs_of_sign_off(tab: BrowserTab) -> List<Bool> {
   milestone = text_of(tab, ".milestone b") == "Signed off."
   goal =
     text_of(tab, ".tracker > p").starts_with("Every gap is cleared, and every check is passed.")
   tab.click("Your habits")
-  report = text_of(tab, "h2") == "You're signed off."
+  heading = text_of(tab, "h2") == "You're signed off."
   tab.click("Drill")
-  [milestone, goal, report]
+  [milestone, goal, heading]
 }
 
 test "a wrong period ends a run and the sign-off, until that gap and its check are made good" {

@@ -1,4 +1,4 @@
-// What the drill has recognized in an analyst's answers.
+// Your habits: what the drill has recognized in an analyst's answers.
 import widgets/dialog
 import ../rules/checks { Check, Mark }
 import ../rules/feedback { advice, check_advice, some_of_four, what_is_left }
@@ -10,7 +10,7 @@ import ./gap_sketch { GapSketch }
 import ./history { History }
 import ./tracker { CheckMark, Run }
 
-pub view ReportScreen(on.drill) {
+pub view HabitsScreen(on.drill) {
   live profile = session.drill.profile
 
   action start_over() {
@@ -23,7 +23,7 @@ pub view ReportScreen(on.drill) {
     }
   }
 
-  (title, finding) = summary(@profile)
+  (title, explanation) = summary(@profile)
 
   <div class="screen">
     <header>
@@ -32,7 +32,7 @@ pub view ReportScreen(on.drill) {
           "{@profile.rank().title} · {@profile.right} of {@profile.answered} right"
         </p>
         <h2>{title}</h2>
-        <p>{finding}</p>
+        <p>{explanation}</p>
       </hgroup>
       <div class="row">
         if @profile.answered > 0 {

@@ -8,7 +8,7 @@ import ../rules/timeline { Stage }
 
 with test_tabs
 
-test "before any answer, the report says so" {
+test "before any answer, Your habits says so" {
   tab = open_tab("/")
   tab.click("Your habits")
   expect text_of(tab, "h2") == "Nothing is known about you yet."
@@ -17,7 +17,7 @@ test "before any answer, the report says so" {
   expect tab.is_visible("Vendor's records")
 }
 
-test "the report names the blind spot, and counts slips and answers by gap" {
+test "Your habits names the blind spot, and counts slips and answers by gap" {
   tab = open_on(close_call())
   pick_final_revision(tab)
   tab.click("Your habits")
@@ -74,7 +74,7 @@ test "a slip that's made again after clearing isn't said to have been made just 
   expect tab.texts(css(".habit:nth-child(2) dd"))[0] == "2"
 }
 
-test "another period's value ends a run and adds no slip, and the report leads with its check" {
+test "another period's value ends a run and adds no slip, and Your habits leads with its check" {
   tab = open_on(only_the_last_quarter())
   save_drill(tab, with_run(saved_drill(tab), :period_end, 2))
   expect tab.count(css(".filled")) == 2
@@ -94,7 +94,7 @@ test "another period's value ends a run and adds no slip, and the report leads w
   ]
 }
 
-test "an open slip leads the report, and the checks that it missed lead once it's cleared" {
+test "an open slip leads Your habits, and the checks that it missed lead once it's cleared" {
   tab = open_on(revision_day((16, 0), (16, 0), vendor_offset: -3))
   tab.click("$1.31")
   tab.click("Your habits")
@@ -111,7 +111,7 @@ test "an open slip leads the report, and the checks that it missed lead once it'
   expect text_of(tab, "h2") == "You missed the Vendor's clock and Same minute checks."
 }
 
-test "with every gap cleared, the report says which check is left" {
+test "with every gap cleared, Your habits says which check is left" {
   tab = resume(after_right_answers(12))
   tab.click("Your habits")
   expect tab.texts(css("hgroup > *"))[1..] == [
