@@ -78,7 +78,7 @@ def every_screen_can_be_read(tab, forced_colors, **media):
     tab.load(1280, 800, save="passed_ahead.json", forced_colors=forced_colors, **media)
     for turn in range(30):
         look_after("document.querySelector('#next').click()")
-        look_after(f"document.querySelectorAll('.choice')[{turn % 10}].click()")
+        look_after(f"document.querySelectorAll('.pick')[{turn % 10}].click()")
         look_after("""for (const slider of document.querySelectorAll('[aria-label="Time of day"]')) {
           slider.value = slider.max;
           slider.dispatchEvent(new Event('input', { bubbles: true }));

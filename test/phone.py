@@ -48,7 +48,7 @@ def nothing_widens_the_page(tab, width, height, save):
     step = functools.partial(step_and_measure, tab, width)
     for turn in range(20):
         step("document.querySelector('#next')?.click()")
-        step(f"const all = document.querySelectorAll('.choice'); all[{turn} % all.length].click()")
+        step(f"const all = document.querySelectorAll('.pick'); all[{turn} % all.length].click()")
         tab.wait_for("document.querySelector('.verdict')")
         for end in ["min", "max"]:
             step(f"""for (const slider of document.querySelectorAll('[type=range]')) {{

@@ -50,14 +50,14 @@ test "each pick gets its own verdict" {
   tab = open_on(close_call())
   tab.click(pick)
   expect text_of(tab, ".verdict header > *") == verdict
-  expect text_of(tab, ".choice.answer") == "$1.42"
-  expect text_of(tab, ".choice.mistake") == if pick == "$1.42" { "" } else { pick }
+  expect text_of(tab, ".pick.answer") == "$1.42"
+  expect text_of(tab, ".pick.mistake") == if pick == "$1.42" { "" } else { pick }
 }
 
 test "a release in the decision's own minute is too late, and the verdict says why" {
   tab = open_on(Question { ..close_call(), timeline: revised_at_the_close() })
   tab.click("$1.31")
-  expect text_of(tab, ".choice.answer") == "$1.42" and tab.is_visible("Look-ahead")
+  expect text_of(tab, ".pick.answer") == "$1.42" and tab.is_visible("Look-ahead")
   expect tab.texts(css(".verdict p"))[0]
     .ends_with("at 16:00, in the very minute of your decision, which isn't before it.")
 }
@@ -120,19 +120,19 @@ test "an answer can't be changed, even by reloading" {
   tab = open_on(close_call())
   tab.click("$1.31")
   tab.reload()
-  expect tab.is_disabled("$1.42") and text_of(tab, ".choice.mistake") == "$1.31"
+  expect tab.is_disabled("$1.42") and text_of(tab, ".pick.mistake") == "$1.31"
 }
 
 test "a digit picks the row that shows it, and N moves on" {
   tab = open_on(Question { ..close_call(), rank: :analyst })
-  expect tab.texts(css(".choice"))[2] == "3 $1.50"
+  expect tab.texts(css(".pick"))[2] == "3 $1.50"
   tab.press("n")
   tab.press("9")
   expect tab.count(css(".verdict")) == 0
 
   tab.press("3")
   tab.press("1")
-  expect text_of(tab, ".choice.mistake") == "$1.50"
+  expect text_of(tab, ".pick.mistake") == "$1.50"
   tab.press("n")
   tab.press("0")
   expect text_of(tab, ".prompt hgroup p").starts_with("Case 2 ") and tab.is_focused("Next case")
@@ -141,11 +141,11 @@ test "a digit picks the row that shows it, and N moves on" {
 test "in a senior's shuffled records, each digit picks the value that it's shown beside" {
   digit = each(0..=9)
   tab = open_on(invent_question(:after_close, :senior, 1))
-  (shown_digit, value) = tab.texts(css(".choice"))[(digit + 9) % 10].cut(' ')
+  (shown_digit, value) = tab.texts(css(".pick"))[(digit + 9) % 10].cut(' ')
   expect shown_digit == "{digit}"
 
   tab.press("{digit}")
-  marked = if tab.is_visible("Clean") { ".choice.answer" } else { ".choice.mistake" }
+  marked = if tab.is_visible("Clean") { ".pick.answer" } else { ".pick.mistake" }
   expect text_of(tab, marked) == value
 }
 

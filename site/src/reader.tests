@@ -90,7 +90,7 @@ fn check_verdict(tab: BrowserTab, sheet: Sheet, pick: Row?) {
   expect text_of(tab, ".verdict h3").contains(finding.headline)
   expect text_of(tab, ".advice").contains(finding.advice)
   expect tab.count(css(".verdict.right")) == if finding == :right { 1 } else { 0 }
-  expect text_of(tab, ".choice.answer")
+  expect text_of(tab, ".pick.answer")
     == (sheet.answer()?.value else "Nothing had been published yet")
 
   said = text_of(tab, ".verdict p")

@@ -31,7 +31,7 @@ test "an unanswered case is in whole millions, and is answered by a click or by 
     tab.press(tab.attribute("$362m", "aria-keyshortcuts") else panic("no key"))
   }
 
-  expect text_of(tab, ".verdict .stamp") == "Clean" and text_of(tab, ".choice.answer") == "$362m"
+  expect text_of(tab, ".verdict .stamp") == "Clean" and text_of(tab, ".pick.answer") == "$362m"
   expect saved_drill(tab).attempt()?.pick == 3615
 }
 
@@ -57,7 +57,7 @@ test "a past case is listed and reopened in whole millions" {
 
   tab.click("Review case 1")
   expect recorded_values(tab) == figures and tab.texts(css(".flag")) == figures
-  expect text_of(tab, ".choice.mistake") == "$367m" and text_of(tab, ".choice.answer") == "$365m"
+  expect text_of(tab, ".pick.mistake") == "$367m" and text_of(tab, ".pick.answer") == "$365m"
   expect text_of(tab, "output") == "Tue 3 Sep 2019 at 09:30: Q2 2019 stands at $365m."
 }
 

@@ -1,7 +1,7 @@
 // The drill that's under way, which is saved in the browser and shared by its tabs.
 import storage
 import ./rules/audit { Audit }
-import ./rules/audits { Finding }
+import ./rules/audits { Choice }
 import ./rules/drill { Case, Drill }
 import ./rules/report { Draft }
 
@@ -27,8 +27,8 @@ pub fn deal_audit() {
   @saved.change(it => it.deal_audit(seed))
 }
 
-pub fn choose_in_audit(seen: Audit, finding: Finding) {
-  @saved.change(it => it.choose_in_audit(seen, finding))
+pub fn choose_in_audit(seen: Audit, choice: Choice) {
+  @saved.change(it => it.choose_in_audit(seen, choice))
 }
 
 pub fn hand_in_audit(seen: Draft) { @saved.change(it => it.hand_in_audit(seen)) }

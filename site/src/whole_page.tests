@@ -21,7 +21,7 @@ test "every screen fits a small phone, and so does every button in the records" 
 
   pick_final_revision(tab)
   test_tabs.wait(1s)
-  (panel, button) = (tab.bounding_box(css(".records")), tab.bounding_box(css(".choice.mistake")))
+  (panel, button) = (tab.bounding_box(css(".records")), tab.bounding_box(css(".pick.mistake")))
   expect button.x + button.width < panel.x + panel.width
   for screen in ["Drill", "Your habits", "Why it matters", "Audit"] {
     tab.click(screen)

@@ -3,13 +3,13 @@ import json { Json }
 import ./audit { Audit, RowIndex }
 import ./invent_audit { invent_audit }
 import ./methods { Method }
-import ./report { Choice, Draft, Report, offers }
+import ./report { Draft, Report, RowChoice, offers }
 
 pub const reports_kept = 20
 pub const passes_needed = 3
 
 // One of an audit's seven choices.
-pub type Finding = row(RowIndex, Choice) | method(Method)
+pub type Choice = row(RowIndex, RowChoice) | method(Method)
 
 // There's no draft before the first audit is dealt, or between handing one in and the next.
 pub type Audits {
@@ -42,19 +42,19 @@ pub fn Audits.deal(edit self, seed: Size) {
 }
 
 // `seen` is the audit that was on the screen, which another tab may have handed in.
-pub fn Audits.choose(edit self, seen: Audit, finding: Finding) {
+pub fn Audits.choose(edit self, seen: Audit, choice: Choice) {
   claim identical(self, Audits { ..old self, draft: @draft })
     and @draft?.audit == (old @draft)?.audit
   claim if (old @draft)?.audit != seen { identical(self, old self) }
 
   // It makes the one choice, and leaves the other six.
   claim if (old @draft) is some(was) and was.audit == seen and @draft is some(now) {
-    match finding {
+    match choice {
       :method(method) => now.named == method and now.choices == was.choices
-      :row(chosen, choice) => now.named == was.named and every index in 0..6 {
+      :row(chosen, row_choice) => now.named == was.named and every index in 0..6 {
         now.choices[index]
-          == (if index == chosen and offers(seen, choice) {
-            some(choice)
+          == (if index == chosen and offers(seen, row_choice) {
+            some(row_choice)
           } else {
             was.choices[index]
           })
@@ -64,8 +64,8 @@ pub fn Audits.choose(edit self, seen: Audit, finding: Finding) {
 
   var draft = @draft else return
   if draft.audit != seen { return }
-  match finding {
-    :row(index, choice) => if offers(seen, choice) { draft.choices[index] = choice }
+  match choice {
+    :row(index, row_choice) => if offers(seen, row_choice) { draft.choices[index] = row_choice }
     :method(method) => draft.named = method
   }
 

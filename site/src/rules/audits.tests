@@ -20,8 +20,8 @@ test "audits open at the eighth right answer, and one that's dealt can't be skip
 test "an audit is handed in once, and late choices reach neither it nor the next" {
   var drill = with_sample_audit(after_right_answers(16), :final_revision)
   audit = draft_of(drill).audit
-  seen = Draft { audit, choices: [Choice.keep; 6], named: :sound }
-  hand_in(edit drill, [Choice.keep; 6], :sound)
+  seen = Draft { audit, choices: [RowChoice.keep; 6], named: :sound }
+  hand_in(edit drill, [RowChoice.keep; 6], :sound)
   if each(false, true) { drill.deal_audit(1) }
 
   before = drill
@@ -43,7 +43,7 @@ test "the current case stays, and the next is dealt by the audit's slips" {
   drill.answer(copy drill.case, drill.case.question.answer())
   drill = with_sample_audit(drill, :final_revision)
   before = drill
-  hand_in(edit drill, [Choice.keep; 6], :sound)
+  hand_in(edit drill, [RowChoice.keep; 6], :sound)
   expect drill.case == before.case and drill.attempt() == before.attempt()
 
   drill.advance(1)

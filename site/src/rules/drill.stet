@@ -1,7 +1,7 @@
 // The whole of an analyst's progress, which is what the page saves.
 import json { Json }
 import ./audit { Audit }
-import ./audits { Audits, Finding }
+import ./audits { Audits, Choice }
 import ./checks { Check }
 import ./habits { Habit, diagnose }
 import ./invent { invent_question, invent_test_of }
@@ -192,10 +192,10 @@ pub fn Drill.deal_audit(edit self, seed: Size) {
   if @can_audit() { @audits.deal(seed) }
 }
 
-pub fn Drill.choose_in_audit(edit self, seen: Audit, finding: Finding) {
+pub fn Drill.choose_in_audit(edit self, seen: Audit, choice: Choice) {
   claim identical(self, Drill { ..old self, audits: @audits })
 
-  @audits.choose(seen, finding)
+  @audits.choose(seen, choice)
 }
 
 pub fn Drill.hand_in_audit(edit self, seen: Draft) {

@@ -1,4 +1,4 @@
-import ./report { Choice }
+import ./report { RowChoice }
 import ./sample_drills { after_right_answers, hand_in }
 import ./samples {
   at, close_call, only_the_last_quarter, revised_at_the_close, revision_day, still_waiting,
@@ -138,7 +138,7 @@ test "what a verdict says of my progress is true as it's given, and at any later
       :nothing => none
       :careless_audit => {
         drill.deal_audit(Int(seed) + turn)
-        if drill.can_audit() { hand_in(edit drill, [Choice.keep; 6], :sound) }
+        if drill.can_audit() { hand_in(edit drill, [RowChoice.keep; 6], :sound) }
         question.answer()
       }
     }

@@ -6,19 +6,20 @@ import ./methods { Method }
 import ./question { Verdict }
 import ./timeline { Stage }
 
-pub type Choice = keep | replace(Int?)
-pub Choice is Json
+// What the analyst does with the colleague's value in one row.
+pub type RowChoice = keep | replace(Int?)
+pub RowChoice is Json
 
 // An audit that's being worked on. Whatever is none hasn't been chosen yet.
 pub data Draft {
   audit: Audit,
-  choices: [Choice?; row_count] = [none; row_count],
+  choices: [RowChoice?; row_count] = [none; row_count],
   named: Method? = none,
 } where choices.all(choice => choice is none or offers(audit, choice else :keep))
 
 pub Draft is Json
 
-pub fn offers(audit: Audit, choice: Choice) -> Bool {
+pub fn offers(audit: Audit, choice: RowChoice) -> Bool {
   match choice {
     :replace(some(value)) => audit.sheet.timeline.source_of(value) is not none
     else => true
@@ -45,13 +46,13 @@ pub fn Draft.finished(self) -> Report? {
       and every index in 0..6 { report.choices[index] == @choices[index] }
   }
 
-  var choices = [Choice.keep; row_count]
+  var choices = [RowChoice.keep; row_count]
   for index in 0..row_count { choices[index] = try @choices[index] }
   Report { audit: @audit, choices, named: try @named }
 }
 
 // An audit that has been handed in.
-pub data Report { audit: Audit, choices: [Choice; row_count], named: Method }
+pub data Report { audit: Audit, choices: [RowChoice; row_count], named: Method }
   where choices.all(choice => offers(audit, choice))
 
 pub Report is Json

@@ -16,7 +16,7 @@ test "a draft is finished only with all seven choices" {
   var draft = Draft { audit: audit_of(:sound) }
   expect draft.rows_left() == [0, 1, 2, 3, 4, 5] and draft.named is none
 
-  draft.choices = [Choice.keep; 6]
+  draft.choices = [RowChoice.keep; 6]
   expect draft.rows_left().is_empty() and draft.finished() is none
   draft.named = :sound
   expect draft.finished() == report_on(:sound, [], :sound)
@@ -27,7 +27,7 @@ test "a draft is finished only with all seven choices" {
 }
 
 test "a saved draft tells a row that's set to nothing from one that isn't chosen" {
-  choices: [Choice?; 6] = [none, :keep, :replace(none), :replace(142), none, none]
+  choices: [RowChoice?; 6] = [none, :keep, :replace(none), :replace(142), none, none]
   draft = Draft { audit: audit_of(:sound), choices }
   text = json.encode(draft)
   expect json.try_decode<Draft>(text) == draft

@@ -7,7 +7,7 @@ import ./habits { Habit }
 import ./methods { Method }
 import ./profile { Reason, Tally }
 import ./question { Question }
-import ./report { Choice, Draft }
+import ./report { Draft, RowChoice }
 import ./samples { worksheet }
 
 pub fn answer_cases(edit drill: Drill, cases: Size) {
@@ -71,15 +71,15 @@ pub fn with_sample_audit(drill: Drill, method: Method, sheet: Worksheet = worksh
 
 pub fn draft_of(drill: Drill) -> Draft { drill.audits.draft else panic("no audit is open") }
 
-pub fn hand_in(edit drill: Drill, choices: [Choice], named: Method) {
+pub fn hand_in(edit drill: Drill, choices: [RowChoice], named: Method) {
   audit = draft_of(drill).audit
   for index, choice in choices { drill.choose_in_audit(audit, :row(index, choice)) }
   drill.choose_in_audit(audit, :method(named))
   drill.hand_in_audit(draft_of(drill))
 }
 
-pub fn right_choices(audit: Audit) -> List<Choice> {
-  List.filled_by(6, index => Choice.replace(audit.sheet.question(index).answer()))
+pub fn right_choices(audit: Audit) -> List<RowChoice> {
+  List.filled_by(6, index => RowChoice.replace(audit.sheet.question(index).answer()))
 }
 
 // Deals an audit and mends every row. It fails, if it's to, by the method alone.

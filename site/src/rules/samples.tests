@@ -4,7 +4,7 @@ import ./audit { Audit, Row, Worksheet }
 import ./calendar { Day, Stamp }
 import ./methods { Method }
 import ./question { Question }
-import ./report { Choice, Report }
+import ./report { Report, RowChoice }
 import ./timeline { Period, Timeline }
 
 pub fn day(date: Str) -> Day {
@@ -138,7 +138,7 @@ pub fn audit_of(method: Method, number: Size = 1) -> Audit {
 
 // The colleague's values are kept, except in the given rows, which are counted from 1.
 pub fn report_on(method: Method, replaced: [(Int, Int?)], named: Method) -> Report {
-  var choices = [Choice.keep; 6]
+  var choices = [RowChoice.keep; 6]
   for (row, pick) in replaced { choices[row - 1] = :replace(pick) }
   Report { audit: audit_of(method), choices, named }
 }

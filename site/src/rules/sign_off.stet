@@ -1,5 +1,5 @@
 // What a sign-off promises, proved of whole drills with any seeds. The page calls none of this.
-import ./audits { Finding }
+import ./audits { Choice }
 import ./checks { Check }
 import ./drill { Drill }
 import ./habits { Habit }
@@ -23,7 +23,7 @@ pub fn play_with_shortcut(check: Check, first_seed: Size, seeds: [Size]) -> Dril
 }
 
 // All that an analyst can do, short of starting over.
-pub type Step = answer(Int?) | advance(Size) | deal_audit(Size) | choose(Finding) | hand_in
+pub type Step = answer(Int?) | advance(Size) | deal_audit(Size) | choose(Choice) | hand_in
 
 // A new drill, after any steps at all by an analyst who goes by the printed times in each case
 // whose vendor's clock is behind, and so uses releases from the future.
@@ -40,8 +40,8 @@ pub fn play_trusting_a_clock_behind(first_seed: Size, steps: [Step]) -> Drill {
       :answer(pick) => drill.answer(case, pick)
       :advance(seed) => drill.advance(seed)
       :deal_audit(seed) => drill.deal_audit(seed)
-      :choose(finding) =>
-        drill.choose_in_audit((copy drill.audits.draft else continue).audit, finding)
+      :choose(choice) =>
+        drill.choose_in_audit((copy drill.audits.draft else continue).audit, choice)
       :hand_in => drill.hand_in_audit(copy drill.audits.draft else continue)
     }
   }

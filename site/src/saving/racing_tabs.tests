@@ -5,7 +5,7 @@ import ../pages {
   choices_of, choose_all, open_audit, open_on, resume, save_drill, saved_drill, text_of,
 }
 import ../rules/drill { Drill }
-import ../rules/report { Choice }
+import ../rules/report { RowChoice }
 import ../rules/sample_drills { draft_of, hand_in, second_case }
 import ../rules/samples { close_call }
 
@@ -36,7 +36,7 @@ test "a late pick neither replaces another tab's answer nor answers its next cas
   expect text_of(tab, ".prompt hgroup p").starts_with("Case 1 ")
   if is_by_key { tab.press("0") } else { tab.click("Nothing had been published yet") }
   expect saved_drill(tab) == other
-  expect text_of(tab, ".choice.mistake") == if has_moved_on { "" } else { "$1.31" }
+  expect text_of(tab, ".pick.mistake") == if has_moved_on { "" } else { "$1.31" }
 }
 
 test "a late pick doesn't answer the first case of a drill that another tab has started over" {
@@ -112,7 +112,7 @@ test "a late choice joins another tab's, but doesn't reach its next audit" {
   tab.type("Row 2", "Keep it")
   expect choices_of(tab).starts_with("Nothing | Keep it | Choose…")
 
-  hand_in(edit other, [Choice.keep; 6], :sound)
+  hand_in(edit other, [RowChoice.keep; 6], :sound)
   other.deal_audit(1)
   save_unheard(tab, other)
   tab.type("Row 3", "Keep it")

@@ -3,12 +3,12 @@ import fields
 import extra/data_table
 import ../rules/audit { Audit, RowIndex, row_count }
 import ../rules/audit_feedback { method_summary, what_is_missing }
-import ../rules/audits { Finding }
+import ../rules/audits { Choice }
 import ../rules/calendar { clock_time, long_date }
 import ../rules/feedback { show_pick }
 import ../rules/methods { Method }
 import ../rules/metrics { period_name }
-import ../rules/report { Choice, Draft }
+import ../rules/report { Draft, RowChoice }
 import ./desk { Desk, RecordsButton }
 
 data Line { number: Int, date: Text, time: Text, period: Text, used: Text }
@@ -25,7 +25,7 @@ fn line_of(audit: Audit, index: RowIndex) -> Line {
   }
 }
 
-pub view AuditForm(draft: Draft, on.choose: Finding, on.hand_in) {
+pub view AuditForm(draft: Draft, on.choose: Choice, on.hand_in) {
   var consulting: RowIndex? = none
 
   live audit = draft.audit
@@ -66,7 +66,7 @@ pub view AuditForm(draft: Draft, on.choose: Finding, on.hand_in) {
             "date" => <span class="when">"{line.date} " <b>{line.time}</b></span>
             "used" => <b>{line.used}</b>
             "choice" => <div class="row">
-              <RowChoice
+              <RowSelect
                 draft={draft}
                 index={line.number - 1}
                 on.choose={on.choose(:row(line.number - 1, value))}
@@ -96,11 +96,11 @@ pub view AuditForm(draft: Draft, on.choose: Finding, on.hand_in) {
   </Desk>
 }
 
-view RowChoice(draft: Draft, index: RowIndex, on.choose: Choice) {
+view RowSelect(draft: Draft, index: RowIndex, on.choose: RowChoice) {
   live question = draft.audit.sheet.question(0)
   live picks: List<Int?> =
     @question.records().map(record => some(@question.timeline.value(record))) + [none]
-  live choices = [Choice.keep] + @picks.map(pick => Choice.replace(pick))
+  live choices = [RowChoice.keep] + @picks.map(pick => RowChoice.replace(pick))
 
   // An option's value is its position among the choices.
   live chosen = draft.choices[index].map(choice => @choices.find(choice) else panic("not offered"))

@@ -84,7 +84,7 @@ test "an old case opens as it was answered" {
 test "an old case shows the records that were misread, in their order and on their clock" {
   tab = open_on(invent_question(:after_close, :senior, 1))
   pick_final_revision(tab)
-  parts = [".clock-note.shifted", ".records td", ".choice.answer", ".choice.mistake"]
+  parts = [".clock-note.shifted", ".records td", ".pick.answer", ".pick.mistake"]
   shown = parts.map(part => text_of(tab, part))
   expect not shown.has("")
 
@@ -92,7 +92,7 @@ test "an old case shows the records that were misread, in their order and on the
   tab.click("Your habits")
   tab.click("Review case 1")
   expect parts.map(part => text_of(tab, "dialog {part}")) == shown
-  expect tab.count(css("dialog .choice:disabled")) == 10
+  expect tab.count(css("dialog .pick:disabled")) == 10
 }
 
 test "the last 100 cases can all be reached, and each opens as itself" {

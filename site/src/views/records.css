@@ -12,7 +12,7 @@ small { display: block; color: var(--muted-foreground); font-size: 0.8rem }
 .when, .amount { font-variant-numeric: tabular-nums }
 footer { display: grid; margin-top: 0.75rem }
 
-.choice {
+.pick {
   min-width: 5.5rem;
   border: 1.5px solid var(--primary-text);
   background: var(--paper);
@@ -21,9 +21,9 @@ footer { display: grid; margin-top: 0.75rem }
   font-variant-numeric: tabular-nums;
 }
 
-.choice:enabled:hover { background: var(--primary-text); color: var(--paper) }
+.pick:enabled:hover { background: var(--primary-text); color: var(--paper) }
 
-.choice:disabled {
+.pick:disabled {
   border-color: transparent;
   background: none;
   color: var(--foreground);
@@ -31,8 +31,8 @@ footer { display: grid; margin-top: 0.75rem }
   opacity: 1;
 }
 
-.choice.answer { border-color: var(--known); background: var(--known); color: var(--paper) }
-.choice.mistake { border-color: var(--leak); background: var(--leak); color: var(--paper) }
+.pick.answer { border-color: var(--known); background: var(--known); color: var(--paper) }
+.pick.mistake { border-color: var(--leak); background: var(--leak); color: var(--paper) }
 
 kbd {
   min-width: 0;
@@ -62,11 +62,11 @@ kbd {
   b, small, .when { white-space: nowrap }
   small { font-size: 0.72rem }
   kbd { display: none }
-  .choice { min-width: 4.2rem; padding-inline: 0.35rem; gap: 0.1rem }
+  .pick { min-width: 4.2rem; padding-inline: 0.35rem; gap: 0.1rem }
 }
 
 /* On the smallest phones, the dates have to wrap too to leave room for the values. */
 @media (max-width: 22rem) {
   small, .when { white-space: normal }
-  .choice { padding-inline: 0.2rem }
+  .pick { padding-inline: 0.2rem }
 }

@@ -39,7 +39,7 @@ fn record_of(question: Question, version: Version, digit: Int) -> Record {
 pub view Records(question: Question, attempt: Attempt?, on.pick: Int?) {
   <RecordTable question={question}>
     view amount(pick, digit) {
-      <Choice
+      <PickButton
         question={question}
         attempt={attempt}
         pick={pick}
@@ -48,7 +48,13 @@ pub view Records(question: Question, attempt: Attempt?, on.pick: Int?) {
       />
     }
     <footer>
-      <Choice question={question} attempt={attempt} pick={none} digit={0} on.pick={on.pick(value)}/>
+      <PickButton
+        question={question}
+        attempt={attempt}
+        pick={none}
+        digit={0}
+        on.pick={on.pick(value)}
+      />
     </footer>
   </RecordTable>
 }
@@ -99,12 +105,12 @@ view RecordTable(question: Question, amount: view(Int, Int), children: view() = 
 }
 
 // `digit` is the key that makes the same pick.
-view Choice(question: Question, attempt: Attempt?, pick: Int?, digit: Int, on.pick: Int?) {
+view PickButton(question: Question, attempt: Attempt?, pick: Int?, digit: Int, on.pick: Int?) {
   is_answer = attempt is not none and pick == question.answer()
   is_mistake = attempt is some(made) and made.pick == pick and not is_answer
 
   <button
-    class="choice"
+    class="pick"
     class.answer={is_answer}
     class.mistake={is_mistake}
     aria-keyshortcuts="{digit}"

@@ -33,7 +33,7 @@ test "traveling changes the drawing but not the verdict, and can be undone" {
   tab = after_a_peek()
   tab.type("Day", "{day("2019-04-24")}")
   expect text_of(tab, "output") == "Wed 24 Apr 2019 at 16:00: nothing is out for Q1 2019."
-  expect tab.count(css(".day .release")) == 0 and text_of(tab, ".choice.answer") == "$1.42"
+  expect tab.count(css(".day .release")) == 0 and text_of(tab, ".pick.answer") == "$1.42"
 
   tab.click("Back to the decision")
   expect text_of(tab, "output") == "Thu 30 May 2019 at 16:00: Q1 2019 stands at $1.42."

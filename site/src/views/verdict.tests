@@ -89,7 +89,7 @@ fn expect_verdict_in_sight(tab: BrowserTab, question: Question, row: Int, size: 
   // it would land on the decision, which stays over the records.
   if row % 2 == 1 {
     tab.scroll_by(css("body"), 0.0, -5000.0)
-    tab.tap(css(".records tr:nth-child({row}) .choice"))
+    tab.tap(css(".records tr:nth-child({row}) .pick"))
   } else {
     tab.press("{row}")
   }
