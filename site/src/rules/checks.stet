@@ -17,6 +17,7 @@ pub Check is Json
 pub type Mark = untested | passed | missed
 pub Mark is Json
 
+// Whether a right answer in this case would show that the analyst doesn't take the shortcut.
 pub fn Check.is_tested_by(self, question: Question) -> Bool {
   // Other claims rest on this function, so these hold it to README.md's table, in plain numbers.
   spec period = question.period()
@@ -48,14 +49,24 @@ pub fn Check.is_tested_by(self, question: Question) -> Bool {
     }
   }
 
-  // A clock that's ahead only hides a fair release, so it can't show that an analyst won't peek.
-  if self == :vendor_clock and question.vendor_offset > 0 { return false }
-  @shortcut_pick(question) != question.answer()
+  match self {
+    // A clock that's ahead only hides a fair release, so it can't show that an analyst won't peek.
+    :vendor_clock => question.vendor_offset < 0 and @shortcut_goes_wrong(question)
+    else => @shortcut_goes_wrong(question)
+  }
 }
 
+// A pick can miss a check in a case that doesn't test it.
 pub fn Check.is_missed_by(self, question: Question, pick: Int?) -> Bool {
-  if self == :right_period { return question.judge(pick) == :wrong_period }
-  pick != question.answer() and pick == @shortcut_pick(question)
+  match self {
+    // Any other period's value is this mistake, and not just the newest.
+    :right_period => question.judge(pick) == :wrong_period
+    else => pick == @shortcut_pick(question) and @shortcut_goes_wrong(question)
+  }
+}
+
+fn Check.shortcut_goes_wrong(self, question: Question) -> Bool {
+  @shortcut_pick(question) != question.answer()
 }
 
 // The mark that a pick earns, or none if it leaves the check as it was.
@@ -71,8 +82,11 @@ pub fn Check.mark_for(self, question: Question, pick: Int?) -> Mark? {
   claim (result == :missed) == is_its_mistake
   claim result != :untested
 
-  if @is_missed_by(question, pick) { return :missed }
-  if @is_tested_by(question) and pick == question.answer() { :passed } else { none }
+  if pick == question.answer() {
+    if @is_tested_by(question) { :passed } else { none }
+  } else {
+    if @is_missed_by(question, pick) { :missed } else { none }
+  }
 }
 
 // What an analyst who takes this check's shortcut picks: the newest record that it lets through.
