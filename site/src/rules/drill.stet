@@ -78,20 +78,19 @@ pub fn Drill.answer(edit self, seen: Case, pick: Int?) {
   spec counts = seen == old @case and not old @is_answered() and seen.question.offers(pick)
   claim if not counts { identical(self, old self) }
   claim identical(@audits, old @audits)
+
+  // The case stays, now with its answer, and the last 100 answers are kept in order.
   claim if counts {
     @attempt() == Attempt { case: old @case, pick } and @case == old @case
   }
 
   claim if counts {
-    @profile.right
-      == old @profile.right + (if pick == (old @case).question.answer() { 1 } else { 0 })
+    @attempts
+      == (old @attempts)[if (old @attempts).size < 100 { 0 } else { 1 }..]
+        + [Attempt { case: seen, pick }]
   }
 
-  claim if counts and seen.question.judge(pick) is :slip(habit) {
-    @profile.tally(habit).open_slips == (old @profile).tally(habit).open_slips + 1
-  }
-
-  // The answer counts toward its own case's gap, and no other.
+  // The answer counts toward its own case's gap, and a slip against the habit in its verdict.
   claim if counts {
     @profile.follows(old @profile, seen.question.gap, seen.question.judge(pick))
   }
@@ -108,24 +107,18 @@ pub fn Drill.answer(edit self, seen: Case, pick: Int?) {
     }
   }
 
-  // A check is only passed by a right answer in a case that tests it.
-  claim every check: Check {
-    if @profile.mark(check) == :passed and (old @profile).mark(check) != :passed {
-      pick == seen.question.answer() and check.is_tested_by(seen.question)
-    }
-  }
-
+  // Each check gets the mark that the pick earns, or else keeps its own.
   claim every check: Check {
     if counts {
       @profile.mark(check) == (check.mark_for(seen.question, pick) else (old @profile).mark(check))
     }
   }
 
-  // The last 100 answers are kept, in order.
-  claim if counts {
-    @attempts
-      == (old @attempts)[if (old @attempts).size < 100 { 0 } else { 1 }..]
-        + [Attempt { case: seen, pick }]
+  // A check is only passed by a right answer in a case that tests it.
+  claim every check: Check {
+    if @profile.mark(check) == :passed and (old @profile).mark(check) != :passed {
+      pick == seen.question.answer() and check.is_tested_by(seen.question)
+    }
   }
 
   if seen != @case or @is_answered() or not seen.question.offers(pick) { return }
