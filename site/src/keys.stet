@@ -1,7 +1,7 @@
 // The keys that answer a case and move on.
 import widgets/shortcuts { Command }
 import ./rules/drill { Drill }
-import ./rules/feedback { show_pick }
+import ./wording/picks { show_pick }
 
 pub type Move = pick(Int?) | next_case
 

@@ -2,11 +2,11 @@
 import json
 import test_tabs { BrowserTab, css, open_blank_tab, open_tab }
 import ./rules/drill { Case, Drill }
-import ./rules/feedback { show_pick }
 import ./rules/methods { Method }
 import ./rules/question { Question }
 import ./rules/sample_drills { after_right_answers, with_sample_audit }
 import ./rules/timeline { Version }
+import ./wording/picks { show_pick }
 
 // Opens a new drill whose first case is this question.
 pub fn open_on(question: Question) -> BrowserTab {

@@ -1,8 +1,9 @@
 // What the page says about an audit, and about becoming an auditor.
+import ../wording/lists { in_a_sentence, some_of_four }
 import ./audit { RowIndex, row_count }
 import ./checks { Check }
 import ./drill { Drill }
-import ./feedback { advice, check_advice, describe, right_answer, some_of_four, wrong_versions }
+import ./feedback { advice, check_advice, describe, right_answer }
 import ./habits { Habit }
 import ./methods { Method }
 import ./profile { Profile }
@@ -83,7 +84,7 @@ pub fn trace_row(report: Report, index: RowIndex) -> List<Text> {
   question = report.audit.sheet.question(index)
   (used, pick) = (report.audit.used(index), report.pick(index))
   picks: List<Int?> = if used == pick { [used] } else { [used, pick] }
-  var lines = wrong_versions(question, picks).map(version => describe(question, version, "the"))
+  var lines = question.wrong_versions(picks).map(version => describe(question, version, "the"))
   if picks.has(none) and question.known_at(question.decision) is some(known) {
     lines.push("Using nothing passes over a release. {describe(question, known, "the")}")
   } else {
@@ -91,10 +92,4 @@ pub fn trace_row(report: Report, index: RowIndex) -> List<Text> {
   }
 
   lines
-}
-
-// As in "a, b and c".
-fn in_a_sentence(items: [Text]) -> Text {
-  if items.size < 2 { return items.join("") }
-  "{items[..items.size - 1].join(", ")} and {items[items.size - 1]}"
 }

@@ -1,47 +1,18 @@
 // What the drill says about an answer, and about what's left to do. Times are on the exchange's
 // clock unless it says otherwise.
+import ../wording/lists { some_of_four }
+import ../wording/picks { show_pick }
 import ./calendar { Stamp, clock_time, market_close, market_open, time_between }
 import ./checks { Check }
 import ./drill { Attempt, Case }
 import ./habits { Habit }
-import ./metrics { period_name, values_that_differ_look_different }
+import ./metrics { period_name }
 import ./profile { Profile, run_to_clear }
 import ./question { Question }
 import ./timeline { Stage, Version }
 
-pub fn show_pick(question: Question, pick: Int?) -> Text {
-  question.metric.unit.show(pick else return "Nothing", question.timeline.all_values())
-}
-
-// No two picks in a case or an audit are written the same, so a wrong one never looks right.
-pub proof fn picks_that_differ_look_different(question: Question, one: Int?, other: Int?) {
-  require one != other and question.offers(one) and question.offers(other)
-  claim show_pick(question, one) != show_pick(question, other)
-
-  if one is some(first) and other is some(second) {
-    values_that_differ_look_different(
-      question.metric.unit,
-      question.timeline.all_values(),
-      first,
-      second,
-    )
-  }
-}
-
-// A timeline like those that are invented has no tenths on it.
-pub proof fn whole_millions_are_written_whole(question: Question, value: Int) {
-  require question.metric == :revenue and question.timeline.is_in_steps_of(10)
-  require question.offers(value) and value >= 0
-  claim show_pick(question, value) == "${value / 10}m"
-}
-
 fn picked_version(attempt: Attempt) -> Version? {
   attempt.case.question.timeline.source_of(try attempt.pick)
-}
-
-pub fn wrong_versions(question: Question, picks: [Int?]) -> List<Version> {
-  wrong = picks.filter(pick => pick != question.answer())
-  wrong.filter_map(pick => question.timeline.source_of(try pick))
 }
 
 fn picked_release(attempt: Attempt) -> Stamp? {
@@ -166,16 +137,6 @@ pub fn what_is_left(profile: Profile) -> Text {
   checks = profile.checks_left().map(check => check.title)
   if not checks.is_empty() { steps.push("pass {some_of_four(checks, "check")}") }
   "What's left for a sign-off: {steps.join(", and ")}."
-}
-
-// As in "the Same minute and Right period checks".
-pub fn some_of_four(titles: [Str], noun: Str) -> Text {
-  match titles {
-    [only] => "the {only} {noun}"
-    [first, second] => "the {first} and {second} {noun}s"
-    [first, second, third] => "the {first}, {second} and {third} {noun}s"
-    else => "all four {noun}s"
-  }
 }
 
 pub fn occasion(decision: Stamp) -> Str {

@@ -1,5 +1,5 @@
+import ../wording/picks { show_pick }
 import ./calendar { is_trading_day }
-import ./feedback { show_pick }
 import ./timeline { Stage, Version }
 
 // The rule again, worked out from the vendor's records as an analyst would.

@@ -1,5 +1,5 @@
+import ../wording/picks { show_pick }
 import ./calendar { is_trading_day }
-import ./feedback { show_pick }
 import ./question { Question }
 import ./shortcuts { Shortcut }
 import ./timeline { Stage, Version }

@@ -112,6 +112,12 @@ pub fn Question.judge(self, pick: Int?) -> Verdict {
   :slip(diagnose(@period(), @decision, stage) else return :right)
 }
 
+// Where each wrong value among these picks came from.
+pub fn Question.wrong_versions(self, picks: [Int?]) -> List<Version> {
+  wrong = picks.filter(pick => pick != @answer())
+  wrong.filter_map(pick => @timeline.source_of(try pick))
+}
+
 // The requested period's value at this stage.
 pub spec fn Question.value_of(self, stage: Stage) -> Int {
   @timeline.value(Version { period: @asked, stage })

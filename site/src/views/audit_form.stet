@@ -5,10 +5,10 @@ import ../rules/audit { Audit, RowIndex, row_count }
 import ../rules/audit_feedback { method_summary, what_is_missing }
 import ../rules/audits { Choice }
 import ../rules/calendar { clock_time, long_date }
-import ../rules/feedback { show_pick }
 import ../rules/methods { Method }
 import ../rules/metrics { period_name }
 import ../rules/report { Draft, RowChoice }
+import ../wording/picks { show_pick }
 import ./desk { Desk, RecordsButton }
 
 data Line { number: Int, date: Text, time: Text, period: Text, used: Text }

@@ -2,8 +2,8 @@ import test_tabs { BrowserTab, css }
 import ../pages {
   answer_rightly, hand_in_with, open_audit, pick_another_period, resume, saved_drill, text_of,
 }
-import ../rules/feedback { show_pick }
 import ../rules/sample_drills { after_right_answers, do_audit }
+import ../wording/picks { show_pick }
 
 with test_tabs
 

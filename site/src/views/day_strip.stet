@@ -2,9 +2,9 @@
 import icons { Icon }
 import ../rules/axis { working_day }
 import ../rules/calendar { Stamp, clock_time, long_date, market_close, market_open }
-import ../rules/feedback { show_pick }
 import ../rules/question { Question }
 import ../rules/timeline { Stage, Version }
+import ../wording/picks { show_pick }
 
 pub view DayStrip(question: Question, moment: Stamp, mistakes: [Version]) {
   <p class="eyebrow">"{long_date(moment.day)}, exchange time"</p>

@@ -2,8 +2,8 @@
 // each row has a button that brings them up under its own decision.
 import widgets/dialog
 import ../rules/audit { Audit, RowIndex }
-import ../rules/feedback { show_pick }
 import ../rules/metrics { period_name }
+import ../wording/picks { show_pick }
 import ./records { AuditRecords }
 
 // `consulting` is the row that has brought the records up.

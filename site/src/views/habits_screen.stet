@@ -1,10 +1,11 @@
 // Your habits: what the drill has recognized in an analyst's answers.
 import widgets/dialog
 import ../rules/checks { Check, Mark }
-import ../rules/feedback { advice, check_advice, some_of_four, what_is_left }
+import ../rules/feedback { advice, check_advice, what_is_left }
 import ../rules/habits { Habit }
 import ../rules/profile { Profile, Tally }
 import ../session
+import ../wording/lists { some_of_four }
 import ./audit_history { AuditHistory }
 import ./gap_sketch { GapSketch }
 import ./history { History }

@@ -3,8 +3,8 @@ import fields
 import extra/data_table
 import widgets/dialog
 import ../rules/drill { Attempt, attempts_kept }
-import ../rules/feedback { show_pick }
 import ../rules/metrics { period_name }
+import ../wording/picks { show_pick }
 import ./prompt { Prompt }
 import ./records { Records }
 import ./time_machine { TimeMachine }

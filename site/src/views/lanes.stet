@@ -2,10 +2,10 @@
 import icons { Icon }
 import ../rules/axis { Axis, days_of, month_starts }
 import ../rules/calendar { Stamp, month_name }
-import ../rules/feedback { show_pick }
 import ../rules/metrics { short_period_name }
 import ../rules/question { Question }
 import ../rules/timeline { Stage, Version }
+import ../wording/picks { show_pick }
 
 // Until there's a `moment`, the drawing doesn't say where the decision falls.
 pub view Lanes(question: Question, moment: Stamp?, mistakes: [Version]) {

@@ -3,7 +3,7 @@ import icons { Icon }
 import ../rules/axis { days_of, working_day }
 import ../rules/calendar { Stamp, clock_time, long_date }
 import ../rules/drill { Attempt }
-import ../rules/feedback { state_at, wrong_versions }
+import ../rules/feedback { state_at }
 import ../rules/question { Question }
 import ./day_strip { DayStrip }
 import ./lanes { Lanes }
@@ -34,7 +34,7 @@ pub view Explorer(question: Question, picks: [Int?]) {
 
   live moment = Stamp { day: @day, minute: @minute }
   live days = days_of(question.timeline)
-  live mistakes = wrong_versions(question, picks)
+  live mistakes = question.wrong_versions(picks)
 
   fn go_back() {
     @day = question.decision.day
