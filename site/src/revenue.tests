@@ -1,7 +1,6 @@
 // Revenue that was saved in tenths of a million, as the page now writes it.
 import test_tabs { BrowserTab, css, open_tab }
 import ./pages { choices_of, name_method, open_on, open_save, saved_drill, text_of }
-import ./rules/question { Question }
 import ./rules/samples { crowded_revenue }
 import ./saving/old_saves { save_in_tenths }
 

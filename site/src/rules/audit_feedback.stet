@@ -1,36 +1,12 @@
-// What the page says about an audit, and about becoming an auditor.
+// What the page says about an audit.
+import ../wording/advice { advice, check_advice }
 import ../wording/lists { in_a_sentence, some_of_four }
 import ./audit { RowIndex, row_count }
 import ./checks { Check }
-import ./drill { Drill }
-import ./feedback { advice, check_advice, describe, right_answer }
+import ./feedback { describe, right_answer }
 import ./habits { Habit }
 import ./methods { Method }
-import ./profile { Profile }
-import ./rank { Rank }
 import ./report { Draft, Report }
-
-pub fn when_audits_open(profile: Profile) -> Text {
-  needed = Rank.senior.right_needed - profile.right
-  "Audits open at the senior's rank. You need "
-    + "{needed.with_noun("more right answer", "more right answers")} in the drill."
-}
-
-pub fn auditor_standing(drill: Drill) -> Text {
-  if drill.is_auditor() {
-    return "You're an auditor: you're signed off, and your last three audits all passed."
-  }
-
-  var steps = List<Text>()
-  if not drill.profile.is_signed_off() { steps.push("get signed off in the drill") }
-  match drill.audits.passes_to_go() {
-    0 => {}
-    1 => steps.push("pass your next audit")
-    count => steps.push("pass your next {count} audits")
-  }
-
-  "What's left to be an auditor: {steps.join(", and ")}."
-}
 
 pub table method_summary(method: Method) -> Str {
   :sound           => "Used the requested period's latest version from before each decision."

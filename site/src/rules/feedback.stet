@@ -1,13 +1,11 @@
-// What the drill says about an answer, and about what's left to do. Times are on the exchange's
-// clock unless it says otherwise.
-import ../wording/lists { some_of_four }
+// What the drill says about a case and its answer. Times are on the exchange's clock unless it says
+// otherwise.
 import ../wording/picks { show_pick }
 import ./calendar { Stamp, clock_time, market_close, market_open, time_between }
-import ./checks { Check }
 import ./drill { Attempt, Case }
 import ./habits { Habit }
 import ./metrics { period_name }
-import ./profile { Profile, run_to_clear }
+import ./profile { Profile }
 import ./question { Question }
 import ./timeline { Stage, Version }
 
@@ -97,20 +95,6 @@ fn relative_to(decision: Stamp, released: Stamp, whose: Str = "your") -> Text {
   "{time_between(released, decision)} {side} {whose} decision"
 }
 
-pub table advice(habit: Habit) -> Str {
-  :period_end     => "A period has to be counted before it's reported. Go by the release time, never by the day it ends."
-  :final_revision => "A database shows today's corrected number. Use the one that was out at the time."
-  :after_close    => "The same date isn't enough. Compare the times, and on the same clock."
-  :overcaution    => "A number is fair to use as soon as it's out. Ignoring it tests a slower strategy than yours."
-}
-
-pub table check_advice(check: Check) -> Str {
-  :vendor_clock    => "Move the printed times to the exchange's clock before you compare them with the decision."
-  :same_minute     => "Leave out a release from the decision's own minute, and use only what came before it."
-  :evening_release => "Use a release from 16:00 or later whenever the decision comes after it, even that evening."
-  :right_period    => "Keep to the requested period's records, even when another period has a newer one."
-}
-
 // This is only shown afterward, since it would give the answer away. The analyst's progress has
 // moved on by then, so it speaks of the past.
 pub fn why_this_case(case: Case) -> Text {
@@ -123,20 +107,6 @@ pub fn why_this_case(case: Case) -> Text {
     :survey => "{placed}."
     :check(check) => "{placed}, for the {check.title} check, which you had yet to pass."
   }
-}
-
-pub fn what_is_left(profile: Profile) -> Text {
-  if profile.is_signed_off() { return "Every gap is cleared, and every check is passed." }
-
-  var steps = List<Text>()
-  gaps = profile.gaps_left().map(habit => habit.title)
-  if not gaps.is_empty() {
-    steps.push("get {run_to_clear} in a row right in {some_of_four(gaps, "gap")}")
-  }
-
-  checks = profile.checks_left().map(check => check.title)
-  if not checks.is_empty() { steps.push("pass {some_of_four(checks, "check")}") }
-  "What's left for a sign-off: {steps.join(", and ")}."
 }
 
 pub fn occasion(decision: Stamp) -> Str {

@@ -1,8 +1,6 @@
 import ./report { RowChoice }
 import ./sample_drills { after_right_answers, hand_in }
-import ./samples {
-  at, close_call, only_the_last_quarter, revised_at_the_close, revision_day, still_waiting,
-}
+import ./samples { at, close_call, revised_at_the_close, still_waiting }
 
 fn attempt(question: Question, pick: Int?) -> Attempt {
   Attempt { case: Case { number: 1, question, reason: :survey }, pick }
@@ -80,29 +78,6 @@ test "a decision before the close isn't said to be placed after it" {
   expect occasion(question.decision) == "before the close"
   expect why_this_case(Case { number: 1, question, reason: :survey })
     == "This decision was placed near the close, too early for that day's release."
-}
-
-test "what's left for a sign-off names each gap that isn't cleared and each check that isn't passed" {
-  var profile = Profile()
-  opening = "What's left for a sign-off:"
-  expect what_is_left(profile)
-    == "{opening} get 3 in a row right in all four gaps, and pass all four checks."
-
-  for _ in 0..3 { profile.record(:final_revision, :right) }
-  profile.mark_checks(revision_day((16, 0), (16, 0), vendor_offset: -3), 142)
-  profile.mark_checks(only_the_last_quarter(), 136)
-  expect what_is_left(profile)
-    == "{opening} get 3 in a row right in the Period's end, After the close and Too much caution "
-      + "gaps, and pass the Evening release and Right period checks."
-
-  for _ in 0..3 {
-    profile.record(:period_end, :right)
-    profile.record(:overcaution, :right)
-  }
-
-  profile.mark_checks(revision_day((16, 30), (18, 0)), 131)
-  profile.mark_checks(only_the_last_quarter(), none)
-  expect what_is_left(profile) == "{opening} get 3 in a row right in the After the close gap."
 }
 
 // Whether a clause is true of an analyst, who had the profile `then` when a case in this gap was

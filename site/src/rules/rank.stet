@@ -9,12 +9,6 @@ pub table Rank | title: Str       | right_needed: Int | periods: Int {
 
 pub Rank is Json
 
-pub table Rank.challenge(self) -> Str {
-  :trainee => "The records are tidy, and cover two periods."
-  :analyst => "The records cover three periods, mixed in the order they came out."
-  :senior  => "The records are in no order, and the vendor may keep another clock."
-}
-
 pub fn rank_for(right_answers: Int) -> Rank {
   claim (result == :trainee) == (right_answers < 4) and (result == :senior) == (right_answers >= 8)
 

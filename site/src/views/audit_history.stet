@@ -2,10 +2,10 @@
 import fields
 import extra/data_table
 import widgets/dialog
-import ../rules/audit_feedback { when_audits_open }
 import ../rules/audits { reports_kept }
 import ../rules/drill { Drill }
 import ../rules/report { Report }
+import ../wording/progress { when_audits_open }
 import ./audit_result { AuditResult }
 import ./auditor { AuditorStanding }
 

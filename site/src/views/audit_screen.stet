@@ -1,7 +1,7 @@
 // The audit that's open, or else the result of the one that was just handed in.
-import ../rules/audit_feedback { when_audits_open }
 import ../rules/report { Draft }
 import ../session
+import ../wording/progress { when_audits_open }
 import ./audit_form { AuditForm }
 import ./audit_result { AuditResult }
 import ./auditor { AuditorStanding }

@@ -1,7 +1,7 @@
 // Says that an analyst is an auditor, or what's left.
 import icons { Icon }
-import ../rules/audit_feedback { auditor_standing }
 import ../rules/drill { Drill }
+import ../wording/progress { auditor_standing }
 
 pub view AuditorStanding(drill: Drill) {
   <p class="auditor" class.earned={drill.is_auditor()}>

@@ -3,6 +3,7 @@ import widgets/shortcuts
 import ../keys
 import ../rules/drill { Case }
 import ../session
+import ../wording/progress { challenge }
 import ./prompt { Prompt }
 import ./records { Records }
 import ./time_machine { TimeMachine }
@@ -67,6 +68,6 @@ view Briefing(case: Case) {
       "requested period that was released " <em>"before"</em>
       " the decision, or say that there was none."
     </p>
-    <p class="muted"><b>"{rank.title} desk. "</b> {rank.challenge()}</p>
+    <p class="muted"><b>"{rank.title} desk. "</b> {challenge(rank)}</p>
   </section>
 }

@@ -1,11 +1,11 @@
 // Your habits: what the drill has recognized in an analyst's answers.
 import widgets/dialog
 import ../rules/checks { Check, Mark }
-import ../rules/feedback { advice, check_advice, what_is_left }
 import ../rules/habits { Habit }
-import ../rules/profile { Profile, Tally }
+import ../rules/profile { Tally }
 import ../session
-import ../wording/lists { some_of_four }
+import ../wording/advice { advice, check_advice }
+import ../wording/progress { summary, what_is_left }
 import ./audit_history { AuditHistory }
 import ./gap_sketch { GapSketch }
 import ./history { History }
@@ -24,7 +24,7 @@ pub view HabitsScreen(on.drill) {
     }
   }
 
-  (title, explanation) = summary(@profile)
+  lead = summary(@profile)
 
   <div class="screen">
     <header>
@@ -32,8 +32,8 @@ pub view HabitsScreen(on.drill) {
         <p class="eyebrow">
           "{@profile.rank().title} · {@profile.right} of {@profile.answered} right"
         </p>
-        <h2>{title}</h2>
-        <p>{explanation}</p>
+        <h2>{lead.title}</h2>
+        <p>{lead.detail}</p>
       </hgroup>
       <div class="row">
         if @profile.answered > 0 {
@@ -50,49 +50,6 @@ pub view HabitsScreen(on.drill) {
     <AuditHistory drill={session.drill}/>
     <History attempts={session.drill.attempts}/>
   </div>
-}
-
-fn summary(profile: Profile) -> (Text, Text) {
-  if profile.answered == 0 {
-    return (
-      "Nothing is known about you yet.",
-      "Each wrong pick points to its source, so a few cases will show which of these habits you have.",
-    )
-  }
-
-  if profile.is_signed_off() {
-    return ("You're signed off.", "You've cleared all four gaps and passed all four checks.")
-  }
-
-  worst = profile.worst_habit() else return summary_without_slips(profile)
-  title = if profile.tally(worst).standing() == :blind_spot {
-    "Your blind spot"
-  } else {
-    "One slip to watch"
-  }
-
-  (
-    "{title}: {worst.title.lower_ascii()}.",
-    "New timelines will keep putting the decision {worst.gap_name}.",
-  )
-}
-
-fn summary_without_slips(profile: Profile) -> (Text, Text) {
-  missed = Check.all.filter(check => profile.mark(check) == :missed)
-  if not missed.is_empty() {
-    return (
-      "You missed {some_of_four(missed.map(check => check.title), "check")}.",
-      missed.map(check_advice).join(" "),
-    )
-  }
-
-  plan = if profile.has_cleared_gaps() {
-    "You've cleared all four gaps, but a sign-off needs all four checks too."
-  } else {
-    "The drill will go on trying all four gaps until you've cleared them."
-  }
-
-  ("No habit stands against you.", plan)
 }
 
 view HabitCard(habit: Habit, tally: Tally) {

@@ -1,10 +1,10 @@
 // How far an analyst has come: their rank, their run in each gap, and their mark in each check.
 import icons { Icon }
 import ../rules/checks { Check, Mark }
-import ../rules/feedback { what_is_left }
 import ../rules/habits { Habit }
-import ../rules/profile { Profile, Standing, Tally, run_to_clear }
+import ../rules/profile { Profile, Tally, run_to_clear }
 import ../rules/question { Question }
+import ../wording/progress { Notice, mark_label, next_goal, promotion_to, sign_off, standing_label }
 
 pub view Tracker(profile: Profile) {
   <section class="tracker" aria-label="Progress">
@@ -24,14 +24,6 @@ pub view Tracker(profile: Profile) {
   </section>
 }
 
-fn next_goal(profile: Profile) -> Text {
-  goal = what_is_left(profile)
-  if profile.is_signed_off() { return "{goal} One slip will open a gap again." }
-  next = profile.rank().next() else return goal
-  needed = (next.right_needed - profile.right).with_noun("right answer", "right answers")
-  "{goal} {next.title} is {needed} away."
-}
-
 pub view Run(tally: Tally) {
   standing = tally.standing()
 
@@ -43,38 +35,27 @@ pub view Run(tally: Tally) {
   </span>
 }
 
-table standing_label(standing: Standing) -> Str {
-  :untested   => "Untested"
-  :on_track   => "Under way"
-  :slipped    => "One slip"
-  :blind_spot => "Blind spot"
-  :cleared    => "Cleared"
-}
-
 pub view CheckMark(mark: Mark) {
   <span class="check-mark {mark.name}">
     match mark {
-      :untested => { <Icon name={icons.square}/> "Untested" }
-      :passed => { <Icon name={icons.square_check}/> "Passed" }
-      :missed => { <Icon name={icons.square_x}/> "Missed" }
+      :untested => <Icon name={icons.square}/>
+      :passed => <Icon name={icons.square_check}/>
+      :missed => <Icon name={icons.square_x}/>
     }
+    {mark_label(mark)}
   </span>
 }
 
 // Says so if the answer that was just given to `question` earned something.
 pub view Milestone(profile: Profile, question: Question) {
   if profile.rank() != question.rank {
-    <p class="milestone">
-      <Icon name={icons.trending_up}/>
-      <span><b>"Promoted: {profile.rank().title}. "</b> {profile.rank().challenge()}</span>
-    </p>
+    <Banner notice={promotion_to(profile.rank())}><Icon name={icons.trending_up}/></Banner>
   } else if profile.is_signed_off() {
-    <p class="milestone">
-      <Icon name={icons.award}/>
-      <span>
-        <b>"Signed off. "</b>
-        "You've cleared all four gaps and passed all four checks. Carry on for as long as you like."
-      </span>
-    </p>
+    <Banner notice={sign_off()}><Icon name={icons.award}/></Banner>
   }
+}
+
+// The child is its icon.
+view Banner(notice: Notice, children: view()) {
+  <p class="milestone">children() <span><b>"{notice.title} "</b> {notice.detail}</span></p>
 }

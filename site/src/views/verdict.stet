@@ -1,8 +1,7 @@
 import ../rules/drill { Attempt }
-import ../rules/feedback {
-  advice, check_advice, headline, right_answer, source_of_mistake, why_this_case,
-}
+import ../rules/feedback { headline, right_answer, source_of_mistake, why_this_case }
 import ../rules/question { Verdict }
+import ../wording/advice { advice, check_advice }
 
 // The children are the card's buttons.
 pub view VerdictCard(attempt: Attempt, children: view()) {
