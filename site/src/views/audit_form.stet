@@ -2,12 +2,12 @@
 import fields
 import extra/data_table
 import ../rules/audit { Audit, RowIndex, row_count }
-import ../rules/audit_feedback { method_summary, what_is_missing }
 import ../rules/audits { Choice }
 import ../rules/calendar { clock_time, long_date }
 import ../rules/methods { Method }
 import ../rules/metrics { period_name }
 import ../rules/report { Draft, RowChoice }
+import ../wording/auditing { method_summary, what_is_missing }
 import ../wording/picks { show_pick }
 import ./desk { Desk, RecordsButton }
 

@@ -1,9 +1,9 @@
 // An audit that has been handed in, row by row.
 import icons { Icon }
 import ../rules/audit { RowIndex, row_count }
-import ../rules/audit_feedback { how_to_fix, method_summary, score, trace_row, what_it_counted_for }
 import ../rules/metrics { period_name }
 import ../rules/report { Report }
+import ../wording/auditing { how_to_fix, method_summary, score, trace_row, what_it_counted_for }
 import ../wording/picks { show_pick }
 import ./desk { Desk, RecordsButton }
 import ./time_machine { Explorer }

@@ -5,6 +5,7 @@ import widgets/dialog
 import ../rules/drill { Attempt, attempts_kept }
 import ../rules/metrics { period_name }
 import ../wording/picks { show_pick }
+import ../wording/verdicts { finding }
 import ./prompt { Prompt }
 import ./records { Records }
 import ./time_machine { TimeMachine }
@@ -21,11 +22,7 @@ fn entry_of(attempt: Attempt) -> Entry {
     picked: show_pick(question, attempt.pick),
     known: show_pick(question, question.answer()),
     is_right: attempt.verdict() == :right,
-    finding: match attempt.verdict() {
-      :right => "Clean"
-      :slip(habit) => habit.title
-      :wrong_period => "Wrong period"
-    },
+    finding: finding(attempt.verdict()),
   }
 }
 

@@ -1,8 +1,8 @@
 // A case's question, and the moment of its decision.
 import ../rules/calendar { clock_time, long_date }
 import ../rules/drill { Case }
-import ../rules/feedback { occasion }
 import ../rules/metrics { period_name }
+import ../wording/cases { occasion }
 
 pub view Prompt(case: Case) {
   question = case.question

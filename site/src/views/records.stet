@@ -5,10 +5,10 @@ import extra/data_table
 import ../rules/audit { Audit }
 import ../rules/calendar { clock_time, date_of, short_date }
 import ../rules/drill { Attempt }
-import ../rules/feedback { clock_note }
 import ../rules/metrics { period_name }
 import ../rules/question { Question }
 import ../rules/timeline { Version }
+import ../wording/cases { clock_note }
 import ../wording/picks { show_pick }
 
 data Record {

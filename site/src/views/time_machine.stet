@@ -3,8 +3,8 @@ import icons { Icon }
 import ../rules/axis { days_of, working_day }
 import ../rules/calendar { Stamp, clock_time, long_date }
 import ../rules/drill { Attempt }
-import ../rules/feedback { state_at }
 import ../rules/question { Question }
+import ../wording/cases { state_at }
 import ./day_strip { DayStrip }
 import ./lanes { Lanes }
 

@@ -1,7 +1,6 @@
 import ../rules/drill { Attempt }
-import ../rules/feedback { headline, right_answer, source_of_mistake, why_this_case }
-import ../rules/question { Verdict }
 import ../wording/advice { advice, check_advice }
+import ../wording/verdicts { headline, right_answer, source_of_mistake, stamp_for, why_this_case }
 
 // The children are the card's buttons.
 pub view VerdictCard(attempt: Attempt, children: view()) {
@@ -27,11 +26,4 @@ pub view VerdictCard(attempt: Attempt, children: view()) {
       children()
     </footer>
   </section>
-}
-
-table stamp_for(verdict: Verdict) -> Str {
-  :right              => "Clean"
-  :wrong_period       => "Misread"
-  :slip(:overcaution) => "Stale"
-  :slip(_)            => "Look-ahead"
 }

@@ -1,13 +1,11 @@
-// What the drill says about a case and its answer. Times are on the exchange's clock unless it says
-// otherwise.
-import ../wording/picks { show_pick }
-import ./calendar { Stamp, clock_time, market_close, market_open, time_between }
-import ./drill { Attempt, Case }
-import ./habits { Habit }
-import ./metrics { period_name }
-import ./profile { Profile }
-import ./question { Question }
-import ./timeline { Stage, Version }
+// What a verdict says of an answer. An audit's result traces its values in the same words. Times
+// are on the exchange's clock unless it says otherwise.
+import ../rules/calendar { Stamp, clock_time, market_close, time_between }
+import ../rules/drill { Attempt, Case }
+import ../rules/metrics { period_name }
+import ../rules/question { Question, Verdict }
+import ../rules/timeline { Stage, Version }
+import ./picks { show_pick }
 
 fn picked_version(attempt: Attempt) -> Version? {
   attempt.case.question.timeline.source_of(try attempt.pick)
@@ -46,6 +44,22 @@ pub fn headline(attempt: Attempt) -> Str {
   }
 }
 
+pub table stamp_for(verdict: Verdict) -> Str {
+  :right              => "Clean"
+  :wrong_period       => "Misread"
+  :slip(:overcaution) => "Stale"
+  :slip(_)            => "Look-ahead"
+}
+
+// A verdict in a word or two, for the list of past cases.
+pub fn finding(verdict: Verdict) -> Str {
+  match verdict {
+    :right => "Clean"
+    :slip(habit) => habit.title
+    :wrong_period => "Wrong period"
+  }
+}
+
 // Where a wrong value came from.
 pub fn source_of_mistake(attempt: Attempt) -> Text? {
   if attempt.verdict() == :right { return none }
@@ -62,12 +76,6 @@ pub fn right_answer(question: Question, whose: Str = "your") -> Text {
 
   "The answer is {show_pick(question, question.answer())}, the {known.stage.label.lower_ascii()}. "
     + "It came out {relative_to(question.decision, question.timeline.released(known), whose)}."
-}
-
-pub fn state_at(question: Question, moment: Stamp) -> Text {
-  name = period_name(question.period())
-  known = question.known_at(moment) else return "{moment.label()}: nothing is out for {name}."
-  "{moment.label()}: {name} stands at {show_pick(question, question.timeline.value(known))}."
 }
 
 pub fn describe(question: Question, version: Version, whose: Str = "your") -> Text {
@@ -107,17 +115,4 @@ pub fn why_this_case(case: Case) -> Text {
     :survey => "{placed}."
     :check(check) => "{placed}, for the {check.title} check, which you had yet to pass."
   }
-}
-
-pub fn occasion(decision: Stamp) -> Str {
-  if decision.minute == market_open { return "at the open" }
-  if decision.minute == market_close { return "at the close" }
-  if decision.minute < market_close { "before the close" } else { "after the close" }
-}
-
-pub fn clock_note(question: Question) -> Text {
-  if question.vendor_offset == 0 { return "Release times are on the exchange's clock." }
-  side = if question.vendor_offset < 0 { "behind" } else { "ahead of" }
-  hours = question.vendor_offset.abs().with_noun("hour", "hours")
-  "This vendor's clock is {hours} {side} the exchange's."
 }

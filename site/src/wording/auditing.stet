@@ -1,12 +1,12 @@
 // What the page says about an audit.
-import ../wording/advice { advice, check_advice }
-import ../wording/lists { in_a_sentence, some_of_four }
-import ./audit { RowIndex, row_count }
-import ./checks { Check }
-import ./feedback { describe, right_answer }
-import ./habits { Habit }
-import ./methods { Method }
-import ./report { Draft, Report }
+import ../rules/audit { RowIndex, row_count }
+import ../rules/checks { Check }
+import ../rules/habits { Habit }
+import ../rules/methods { Method }
+import ../rules/report { Draft, Report }
+import ./advice { advice, check_advice }
+import ./lists { in_a_sentence, some_of_four }
+import ./verdicts { describe, right_answer }
 
 pub table method_summary(method: Method) -> Str {
   :sound           => "Used the requested period's latest version from before each decision."

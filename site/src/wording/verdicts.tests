@@ -1,6 +1,9 @@
-import ./report { RowChoice }
-import ./sample_drills { after_right_answers, hand_in }
-import ./samples { at, close_call, revised_at_the_close, still_waiting }
+import ../rules/habits { Habit }
+import ../rules/profile { Profile }
+import ../rules/report { RowChoice }
+import ../rules/sample_drills { after_right_answers, hand_in }
+import ../rules/samples { at, close_call, revised_at_the_close, still_waiting }
+import ./cases { occasion }
 
 fn attempt(question: Question, pick: Int?) -> Attempt {
   Attempt { case: Case { number: 1, question, reason: :survey }, pick }
@@ -45,24 +48,10 @@ test "a tie is explained" {
   expect relative_to(close, close) == "in the very minute of your decision, which isn't before it"
 }
 
-test "a vendor's clock is said to be ahead or behind" {
-  expect clock_note(Question { ..close_call(), vendor_offset: -1 })
-    == "This vendor's clock is 1 hour behind the exchange's."
-  expect clock_note(Question { ..close_call(), vendor_offset: 5 })
-    == "This vendor's clock is 5 hours ahead of the exchange's."
-}
-
 test "a release from a vendor with its own clock is told on both clocks" {
   expect source_of_mistake(attempt(Question { ..close_call(), vendor_offset: -3 }, 131))
     == "$1.31 is the revision for Q1 2019. It came out on Thu 30 May 2019 at 16:05 "
       + "(13:05 on the vendor's clock), 5 minutes after your decision."
-}
-
-test "a decision's time is named by the trading day" {
-  times =
-    [(9, 30), (15, 55), (16, 0), (18, 0)].map(((hour, minute)) => at("2019-05-30", hour, minute))
-  expect times.map(time => "{occasion(time)}")
-    == ["at the open", "before the close", "at the close", "after the close"]
 }
 
 test "a case says which gap it was in, and why" {
