@@ -1,13 +1,14 @@
 // The audits that have been handed in, newest first, any of which can be opened again.
 import fields
 import extra/data_table
-import widgets/dialog
 import ../rules/audits { reports_kept }
 import ../rules/drill { Drill }
 import ../rules/report { Report }
 import ../wording/progress { when_audits_open }
 import ./audit_result { AuditResult }
 import ./auditor { AuditorStanding }
+import ./badge { Badge }
+import ./review { ReviewButton, ReviewDialog }
 
 data Entry { number: Int, figure: Text, method: Text, named: Text, is_passed: Bool }
 Entry is fields.Fields
@@ -55,35 +56,31 @@ pub view AuditHistory(drill: Drill) {
       >
         view cell(entry, field) {
           match field {
-            "is_passed" => if entry.is_passed {
-              <span class="badge success">"Passed"</span>
-            } else {
-              <span class="badge danger">"Failed"</span>
-            }
-            "review" => <button
-              class="link"
-              aria-label="Review audit {entry.number}"
-              on.click={
-                @opened = @audits.reports.first_where(it => it.audit.number == entry.number)
-              }
-            >
-              "Review"
-            </button>
+            "is_passed" => <Badge
+              is_good={entry.is_passed}
+              label={if entry.is_passed { "Passed" } else { "Failed" }}
+            />
+            "review" => <ReviewButton
+              name="audit {entry.number}"
+              on.open={@opened = @audits.reports.first_where(it => it.audit.number == entry.number)}
+            />
             else => "{@table.cell_text(entry, field)}"
           }
         }
       </data_table.Table>
     }
   </section>
-  if @opened is some(report) { <Review report={report} on.close={@opened = none}/> }
+  if @opened is some(report) {
+    <ReopenedAudit report={report} on.close={@opened = none}/>
+  }
 }
 
-view Review(report: Report, on.close) {
-  <dialog.Dialog class="review" aria-label="Audit {report.audit.number}" on.close={on.close()}>
+view ReopenedAudit(report: Report, on.close) {
+  <ReviewDialog title="Audit {report.audit.number}" is_wide={true} on.close={on.close()}>
     <div class="screen">
       <AuditResult report={report}>
         <button class="primary" on.click={on.close()}>"Close"</button>
       </AuditResult>
     </div>
-  </dialog.Dialog>
+  </ReviewDialog>
 }

@@ -2,8 +2,10 @@ h2 { color: var(--leak); outline: none; scroll-margin-top: 12rem }
 h2.passed { color: var(--known) }
 
 .method p, .marked > p { margin-top: 0.3rem }
-.marked:has(.danger) { border-color: var(--leak) }
 .moment { font-weight: 600; font-variant-numeric: tabular-nums }
+
+/* A row with a red badge has a red edge. The badge is another file's, so it needs :global. */
+.marked:has(:global(.danger)) { border-color: var(--leak) }
 
 ul { display: flex; flex-wrap: wrap; gap: 0.25rem 1.5rem; margin: 0; padding: 0; list-style: none }
 li { margin: 0; font-weight: 600 }

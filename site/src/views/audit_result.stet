@@ -5,6 +5,7 @@ import ../rules/metrics { period_name }
 import ../rules/report { Report }
 import ../wording/auditing { how_to_fix, method_summary, score, trace_row, what_it_counted_for }
 import ../wording/picks { show_pick }
+import ./badge { Badge }
 import ./desk { Desk, RecordsButton }
 import ./time_machine { Explorer }
 
@@ -78,11 +79,6 @@ view MarkedRow(report: Report, index: RowIndex, on.consult) {
 
 view Outcome(is_right: Bool, children: view()) {
   <li>
-    if is_right {
-      <span class="badge success">"Right"</span>
-    } else {
-      <span class="badge danger">"Wrong"</span>
-    }
-    " " children()
+    <Badge is_good={is_right} label={if is_right { "Right" } else { "Wrong" }}/> " " children()
   </li>
 }

@@ -1,13 +1,14 @@
 // The cases that have been answered, newest first, any of which can be opened again.
 import fields
 import extra/data_table
-import widgets/dialog
 import ../rules/drill { Attempt, attempts_kept }
 import ../rules/metrics { period_name }
 import ../wording/picks { show_pick }
 import ../wording/verdicts { finding }
+import ./badge { Badge }
 import ./prompt { Prompt }
 import ./records { Records }
+import ./review { ReviewButton, ReviewDialog }
 import ./time_machine { TimeMachine }
 import ./verdict { VerdictCard }
 
@@ -53,27 +54,24 @@ pub view History(attempts: List<Attempt>) {
     >
       view cell(entry, field) {
         match field {
-          "finding" => <span class="badge {if entry.is_right { "success" } else { "danger" }}">
-            {entry.finding}
-          </span>
-          "review" => <button
-            class="link"
-            aria-label="Review case {entry.number}"
-            on.click={@opened = attempts.first_where(it => it.case.number == entry.number)}
-          >
-            "Review"
-          </button>
+          "finding" => <Badge is_good={entry.is_right} label={entry.finding}/>
+          "review" => <ReviewButton
+            name="case {entry.number}"
+            on.open={@opened = attempts.first_where(it => it.case.number == entry.number)}
+          />
           else => "{@table.cell_text(entry, field)}"
         }
       }
     </data_table.Table>
     if @table.page_count > 1 { <data_table.Footer table={@table}/> }
   </section>
-  if @opened is some(attempt) { <Review attempt={attempt} on.close={@opened = none}/> }
+  if @opened is some(attempt) {
+    <ReopenedCase attempt={attempt} on.close={@opened = none}/>
+  }
 }
 
-view Review(attempt: Attempt, on.close) {
-  <dialog.Dialog class="review" aria-label="Case {attempt.case.number}" on.close={on.close()}>
+view ReopenedCase(attempt: Attempt, on.close) {
+  <ReviewDialog title="Case {attempt.case.number}" on.close={on.close()}>
     <div class="stack">
       <Prompt case={attempt.case}/>
       <VerdictCard attempt={attempt}>
@@ -82,5 +80,5 @@ view Review(attempt: Attempt, on.close) {
       <Records question={attempt.case.question} attempt={copy attempt}/>
       <TimeMachine question={attempt.case.question} attempt={copy attempt}/>
     </div>
-  </dialog.Dialog>
+  </ReviewDialog>
 }
