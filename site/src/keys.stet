@@ -25,11 +25,9 @@ pub fn commands(drill: Drill) -> List<Command<Move>> {
   }
 
   question = drill.case.question
-  picks: List<Int?> =
-    [none] + question.records().map(record => some(question.timeline.value(record)))
-  List.filled_by(picks.size, digit => Command {
-    id: Move.pick(picks[digit]),
-    label: show_pick(question, picks[digit]),
-    keys: "{digit}",
+  picks = question.picks()
+  List.filled_by(picks.size, digit => {
+    pick = if digit == 0 { none } else { picks[digit - 1] }
+    Command { id: Move.pick(pick), label: show_pick(question, pick), keys: "{digit}" }
   })
 }

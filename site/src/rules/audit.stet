@@ -48,6 +48,10 @@ pub fn Worksheet.question(self, index: RowIndex) -> Question {
   }
 }
 
+// The rows share their records, but each row's question shuffles them in its own way. An audit has
+// one listing of them, which is the first row's, for the vendor's records and every row's choices.
+pub fn Worksheet.listing(self) -> Question { @question(0) }
+
 pub fn Worksheet.filled_by(self, method: Method) -> List<Int?> {
   List.filled_by(row_count, index => method.pick(@question(index)))
 }

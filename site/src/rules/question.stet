@@ -156,6 +156,15 @@ pub fn Question.records(self) -> List<Version> {
   versions
 }
 
+// Every pick, in the order that they're shown: each record's value, and then nothing.
+pub fn Question.picks(self) -> List<Int?> {
+  spec rows = @records()
+  claim result.size == rows.size + 1 and result[rows.size] is none
+  claim every row in 0..rows.size { result[row] == @timeline.value(rows[row]) }
+
+  @records().map(record => some(@timeline.value(record))) + [none]
+}
+
 pub fn Question.on_vendor_clock(self, stamp: Stamp) -> Stamp {
   claim result.in_minutes() == stamp.in_minutes() + 60 * @vendor_offset
 

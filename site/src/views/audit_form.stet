@@ -97,9 +97,8 @@ pub view AuditForm(draft: Draft, on.choose: Choice, on.hand_in) {
 }
 
 view RowSelect(draft: Draft, index: RowIndex, on.choose: RowChoice) {
-  live question = draft.audit.sheet.question(0)
-  live picks: List<Int?> =
-    @question.records().map(record => some(@question.timeline.value(record))) + [none]
+  live listing = draft.audit.sheet.listing()
+  live picks = @listing.picks()
   live choices = [RowChoice.keep] + @picks.map(pick => RowChoice.replace(pick))
 
   // An option's value is its position among the choices.
@@ -114,7 +113,7 @@ view RowSelect(draft: Draft, index: RowIndex, on.choose: RowChoice) {
     <option value="0">"Keep it"</option>
     <optgroup label="Replace it with">
       for position, pick in @picks key position {
-        <option value="{position + 1}">{show_pick(@question, pick)}</option>
+        <option value="{position + 1}">{show_pick(@listing, pick)}</option>
       }
     </optgroup>
   </select>

@@ -43,8 +43,11 @@ test "an audit shows the vendor's records, the colleague's table and nine method
   expect records.size == 9
     and records.has("Q2 2019 ends 30 Jun, Revision, 10 Sep 2019 21:30, $1.49")
   expect tab.is_visible("This vendor's clock is 5 hours ahead of the exchange's.")
-  expect tab.texts(css(".colleague tr:first-child optgroup option"))
-    == tab.texts(css(".records .amount")) + ["Nothing"]
+  for row in 1..=6 {
+    expect tab.texts(css(".colleague tr:nth-child({row}) optgroup option"))
+      == tab.texts(css(".records .amount")) + ["Nothing"]
+  }
+
   expect tab.count(css(".methods label")) == 9
   expect tab.texts(css(".methods label"))[6]
     == "Same minute. Used a release from the decision's own minute."

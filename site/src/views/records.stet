@@ -60,12 +60,11 @@ pub view Records(question: Question, attempt: Attempt?, on.pick: Int?) {
   </RecordTable>
 }
 
-// An audit's rows all have the same records, which are listed in the first row's order.
 pub view AuditRecords(audit: Audit) {
-  live question = audit.sheet.question(0)
+  live listing = audit.sheet.listing()
 
-  <RecordTable question={@question}>
-    view amount(value, _) { <b class="amount">{show_pick(@question, value)}</b> }
+  <RecordTable question={@listing}>
+    view amount(value, _) { <b class="amount">{show_pick(@listing, value)}</b> }
   </RecordTable>
 }
 
