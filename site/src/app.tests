@@ -10,6 +10,33 @@ import ./rules/timeline { Period, Timeline }
 
 with test_tabs
 
+test "README.md's example runs as shown" {
+  tab = open_tab("/")
+  expect text_of(tab, ".prompt hgroup > *, .decision strong")
+    == "Case 1 · Harrowgate Outfitters | What was known of Q1 2020 earnings per share? | "
+      + "Thu 11 Jun 2020, 16:00"
+  expect tab.count(css(".records tbody tr")) == 6
+  expect tab.texts(css(".records td"))[..12].chunks(4).map(row => row.join(", ")) == [
+    "Q1 2020 ends 31 Mar, First release, 4 May 2020 16:05, 1 $1.85",
+    "Q1 2020 ends 31 Mar, Revision, 11 Jun 2020 16:30, 2 $1.84",
+    "Q1 2020 ends 31 Mar, Final revision, 22 Jul 2020 16:05, 3 $1.87",
+  ]
+
+  tab.click("$1.84")
+  expect tab.texts(css(".verdict header > *, .verdict p"))[..4] == [
+    "You used a release from after the close.",
+    "Look-ahead",
+    "$1.84 is the revision for Q1 2020. It came out on Thu 11 Jun 2020 at 16:30, 30 minutes after your decision.",
+    "The answer is $1.85, the first release. It came out 38 days before your decision.",
+  ]
+  tab.type("Time of day", "{18 * 60}")
+  expect text_of(tab, "output") == "Thu 11 Jun 2020 at 18:00: Q1 2020 stands at $1.84."
+
+  tab.click("Next case")
+  tab.press("0")
+  expect text_of(tab, ".verdict small").contains("too early for that day's release")
+}
+
 test "a case shows its question, its decision and every record" {
   tab = open_on(close_call())
   expect text_of(tab, "h2") == "What was known of Q1 2019 earnings per share?"
