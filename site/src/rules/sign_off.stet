@@ -87,6 +87,7 @@ pub fn play_rightly(first_seed: Size, seeds: [Size]) -> Drill {
     invariant is_useful(drill)
 
     drill.answer(copy drill.case, drill.case.question.answer())
+    prove drill.profile.right == played + 1  // Without this, the proof takes a long search.
     drill.advance(seed)
   }
 
